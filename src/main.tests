@@ -1,0 +1,58 @@
+// These tests run the real main on a simulated network, disk and clock.
+import tasks
+import server/scenarios { power_loss, start, write_bytes }
+
+with scenarios
+
+const peers = ["registry", "tax", "energy"]
+
+fn token_of(peer: Str) -> Text { "the-test-token-of-{peer}" }
+
+fn with_server(scenario: fn()) {
+  tokens = peers.map(peer => "{peer}:{token_of(peer)}").join(",")
+  scenarios.run(main, settings: ["--listen", "127.0.0.1:8090", "PEERS={tokens}"], scenario)
+}
+
+// Sends a request on a new connection. Returns the reply, which is empty if there wasn't one.
+fn send(peer: Str, request: Str) -> Text {
+  connection = "{peer}: {request}"
+  reply = write_bytes(connection, "AUTH {token_of(peer)}\n{request}\n", 10s).bytes().utf8_lossy()
+  scenarios.close(connection)
+  reply.trim_prefix("OK {peer}\n").trim_end()
+}
+
+test "nothing runs until a peer has signed in" {
+  with_server(() => {
+    first_line = each("AUTH wrong", "AUTH ", "AUTH registry", "ASSERT r1 1 a(x)", "")
+    reply = write_bytes("stranger", "{first_line}\nASSERT r1 1 a(x)\n", 10s)
+    expect reply.bytes() == "ERR denied\n" and reply.is_closed()
+  })
+}
+
+test "a line that isn't a command closes the connection, but a bad argument doesn't" {
+  with_server(() => {
+    reply = write_bytes("tax", "AUTH {token_of("tax")}\nASSERT\nHELLO\nASSERT t1 1 a(x)\n", 10s)
+    expect reply.bytes() == "OK tax\nERR bad\nERR unknown\n" and reply.is_closed()
+    expect send("tax", "A".repeat(20_000)) == "ERR long"
+  })
+}
+
+test "the latest version of an assertion counts, even after a power failure" {
+  with_server(() => {
+    expect send("registry", "ASSERT r1 2 lives_in(h17,north)") == "OK applied"
+    power_loss()
+    start([])
+    expect send("registry", "ASSERT r1 1 lives_in(h17,east)") == "OK stale"
+    expect send("registry", "ASSERT r1 2 lives_in(h17,north)") == "OK repeated"
+    expect send("registry", "ASSERT r1 2 lives_in(h17,south)") == "ERR conflict"
+    expect send("registry", "ASSERT r1 3 lives_in(h17,south)") == "OK applied"
+  })
+}
+
+test "when two assertions race for one version, only one is applied" {
+  with_server(() => {
+    replies =
+      simulate(only: [], () => tasks.map_index(2, i => send("tax", "ASSERT t1 1 band(h17,{i})")))
+    expect replies.sorted() == ["ERR conflict", "OK applied"]
+  })
+}

@@ -1,0 +1,71 @@
+// Parses a line into a request. README.md lists the commands.
+import ./assertion { Assertion, Revision, Version }
+import ./refusal { Refusal }
+import ./statement { Premises, Statement, Word }
+
+// There's room for a statement and all of its premises, each at its longest.
+pub const max_line_size = 16 << 10
+
+pub type Request = submit(id: Word, revision: Revision)
+
+// Returns the token in a connection's first line.
+pub fn parse_sign_in(line: [u8]) -> Str {
+  line.utf8()?.strip_prefix("AUTH ") else fail Refusal.denied
+}
+
+pub fn parse(line: [u8]) -> Request {
+  words = (line.utf8() else fail Refusal.unknown).words().list()
+  match words[..] {
+    ["ASSERT", id, version, _, ..] => :submit(parse_word(id), Revision {
+      version: parse_version(version),
+      assertion: parse_assertion(words[3..]),
+    })
+    ["ASSERT", ..] => fail Refusal.bad
+    else => fail Refusal.unknown
+  }
+}
+
+fn parse_assertion(words: [Str]) -> Assertion {
+  match words {
+    [fact] => Assertion { statement: parse_statement(fact), premises: [] }
+    [statement, "BECAUSE", _, ..] => Assertion {
+      statement: parse_statement(statement),
+      premises: parse_premises(words[2..]),
+    }
+    else => fail Refusal.bad
+  }
+}
+
+// Neither their order nor a repeat makes it a different assertion.
+fn parse_premises(words: [Str]) -> Premises {
+  var premises = words.map(word => parse_statement(word))
+  premises.sort()
+  premises.dedup()
+  Premises.of(premises) else fail Refusal.bad
+}
+
+fn parse_word(word: Str) -> Word { Word.of(word) else fail Refusal.bad }
+
+fn parse_statement(word: Str) -> Statement { Statement.of(word) else fail Refusal.bad }
+
+fn parse_version(word: Str) -> Version { word.parse_digits(10) else fail Refusal.bad }
+
+test "a command with bad arguments is refused" {
+  line = each(
+    "ASSERT",
+    "ASSERT r1 1",
+    "ASSERT r/1 1 a(x)",
+    "ASSERT r1 -1 a(x)",
+    "ASSERT r1 9223372036854775808 a(x)",
+    "ASSERT r1 1 a(x) b(x)",
+    "ASSERT r1 1 a(x) BECAUSE",
+    "ASSERT r1 1 a(x) BECAUSE b(?x)",
+    "ASSERT r1 1 a(x) BECAUSE {List.filled_by(17, i => "b({i})").join(" ")}",
+  )
+  expect parse(line) fails :bad
+}
+
+test "the order of the premises doesn't matter" {
+  expect parse("ASSERT r1 1 a(x) BECAUSE c(x) b(x) c(x)")
+    == parse("ASSERT r1 1 a(x) BECAUSE b(x) c(x)")
+}

@@ -1,0 +1,7 @@
+// Why a request was refused. The peer gets "ERR" and the case's name.
+pub type Refusal =
+  | unknown   // There's no such command.
+  | denied    // The peer didn't begin by signing in with a valid token.
+  | bad       // An argument is missing, malformed or out of range.
+  | conflict  // The agency has used this version of this id for a different assertion.
+  | full      // It would go over a quota.

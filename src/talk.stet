@@ -1,0 +1,77 @@
+// Handles one connection. A write gets its reply only once it's on disk.
+import error
+import net
+import server/auth_throttle
+import server/config
+import server/listener
+import server/rules
+import ./assertion { Key, Revision }
+import ./protocol
+import ./refusal { Refusal }
+import ./revise
+import ./state { database }
+import ./statement { Word }
+
+pub const options: listener.Options = listener.Options {
+  idle_timeout: 5m,
+  request_read_timeout: 30s,
+  shutdown_timeout: 10s,
+  files_per_connection: 0,
+}
+
+pub fn handle_connection(edit connection: listener.Connection, tokens: config.Tokens) {
+  connection.mark_idle()
+  first_line = connection.read_line(protocol.max_line_size)
+  peer = sign_in(connection.socket, first_line, tokens) catch _ {
+    return connection.send("ERR denied\n")
+  }
+
+  connection.send("OK {peer}\n")
+  loop {
+    connection.mark_idle()
+    line = connection.read_line(protocol.max_line_size)
+    reply = respond(peer, line) catch e {
+      match e {
+        // The peer may be speaking another protocol, so its later lines mustn't run as commands.
+        Refusal(:unknown) => return connection.send("ERR unknown\n")
+        Refusal(reason) => "ERR {reason.name}"
+        error.Error(failure) => {
+          Log.line("the store failed: {failure}")
+          "ERR down"
+        }
+      }
+    }
+
+    connection.send("{reply}\n")
+  }
+}
+
+pub fn send_goodbye(socket: net.Conn, reason: listener.EndReason) {
+  match reason {
+    :full => _ = Net.write(socket, "ERR busy\n")
+    :too_long => _ = Net.write(socket, "ERR long\n")
+    :draining | :idle | :stopped(_) | :closed | :aborted => {}
+  }
+}
+
+// Returns the peer's name.
+fn sign_in(socket: net.Conn, line: [u8], tokens: config.Tokens) -> Word {
+  :valid(name) = auth_throttle.verify_token_text(socket, protocol.parse_sign_in(line), tokens)
+    else fail Refusal.denied
+  Word.of(name) else panic("main has checked the peers' names")
+}
+
+fn respond(peer: Word, line: [u8]) -> Text {
+  match protocol.parse(line) {
+    :submit(id, revision) => submit((peer, id), revision)
+  }
+}
+
+fn submit(key: Key, revision: Revision) -> Text {
+  verdict = database.change(
+    rules.no_caller(),
+    (state, _) => revise.submit(edit state, key, revision, revise.Quotas {}),
+  )
+  if verdict is :conflicting { fail Refusal.conflict }
+  "OK {verdict.name}"
+}
