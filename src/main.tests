@@ -56,3 +56,23 @@ test "when two assertions race for one version, only one is applied" {
     expect replies.sorted() == ["ERR conflict", "OK applied"]
   })
 }
+
+test "an assertion that arrives after its retraction is ignored, even after a power failure" {
+  with_server(() => {
+    expect send("registry", "RETRACT r1 2") == "OK applied"
+    power_loss()
+    start([])
+    expect send("registry", "ASSERT r1 1 lives_in(h17,north)") == "OK stale"
+    expect send("registry", "ASSERT r1 2 lives_in(h17,north)") == "OK stale"
+    expect send("registry", "ASSERT r1 3 lives_in(h17,north)") == "OK applied"
+    expect send("registry", "RETRACT r1 2") == "OK stale"
+  })
+}
+
+test "an agency's retraction doesn't touch another's assertion with the same id" {
+  with_server(() => {
+    expect send("registry", "ASSERT 1 1 lives_in(h17,north)") == "OK applied"
+    expect send("tax", "RETRACT 1 9") == "OK applied"
+    expect send("registry", "ASSERT 1 1 lives_in(h17,north)") == "OK repeated"
+  })
+}

@@ -20,7 +20,9 @@ pub fn parse(line: [u8]) -> Request {
       version: parse_version(version),
       assertion: parse_assertion(words[3..]),
     })
-    ["ASSERT", ..] => fail Refusal.bad
+    ["RETRACT", id, version] =>
+      :submit(parse_word(id), Revision { version: parse_version(version), assertion: none })
+    ["ASSERT" | "RETRACT", ..] => fail Refusal.bad
     else => fail Refusal.unknown
   }
 }
@@ -53,6 +55,8 @@ fn parse_version(word: Str) -> Version { word.parse_digits(10) else fail Refusal
 test "a command with bad arguments is refused" {
   line = each(
     "ASSERT",
+    "RETRACT r1",
+    "RETRACT r1 1 a(x)",
     "ASSERT r1 1",
     "ASSERT r/1 1 a(x)",
     "ASSERT r1 -1 a(x)",

@@ -6,6 +6,8 @@ import ./state { State }
 pub data Quotas { ids_per_agency: Size = 1_000_000 }
 
 pub fn submit(edit state: State, key: Key, revision: Revision, quotas: Quotas) -> Verdict {
+  claim state.revisions.differs_only_at((old state).revisions, key)
+
   known = state.revisions.get(key)
   verdict = assertion.judge(known, revision)
   if verdict is not :applied { return verdict }

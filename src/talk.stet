@@ -68,10 +68,15 @@ fn respond(peer: Word, line: [u8]) -> Text {
 }
 
 fn submit(key: Key, revision: Revision) -> Text {
-  verdict = database.change(
-    rules.no_caller(),
-    (state, _) => revise.submit(edit state, key, revision, revise.Quotas {}),
-  )
+  verdict = database.change(rules.no_caller(), (state, tx) => {
+    // A full store mustn't keep a wrong conclusion standing.
+    if revision.assertion is none and state.revisions.get(key)?.assertion is not none {
+      tx.allow_when_full()
+    }
+
+    revise.submit(edit state, key, revision, revise.Quotas {})
+  })
+
   if verdict is :conflicting { fail Refusal.conflict }
   "OK {verdict.name}"
 }
