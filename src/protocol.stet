@@ -6,7 +6,8 @@ import ./statement { Premises, Statement, Word }
 // There's room for a statement and all of its premises, each at its longest.
 pub const max_line_size = 16 << 10
 
-pub type Request = submit(id: Word, revision: Revision)
+pub type Request = submit(id: Word, revision: Revision) | query(Query)
+pub type Query = why(Statement)
 
 // Returns the token in a connection's first line.
 pub fn parse_sign_in(line: [u8]) -> Str {
@@ -22,7 +23,8 @@ pub fn parse(line: [u8]) -> Request {
     })
     ["RETRACT", id, version] =>
       :submit(parse_word(id), Revision { version: parse_version(version), assertion: none })
-    ["ASSERT" | "RETRACT", ..] => fail Refusal.bad
+    ["WHY", statement] => :query(:why(parse_statement(statement)))
+    ["ASSERT" | "RETRACT" | "WHY", ..] => fail Refusal.bad
     else => fail Refusal.unknown
   }
 }
@@ -55,6 +57,7 @@ fn parse_version(word: Str) -> Version { word.parse_digits(10) else fail Refusal
 test "a command with bad arguments is refused" {
   line = each(
     "ASSERT",
+    "WHY a",
     "RETRACT r1",
     "RETRACT r1 1 a(x)",
     "ASSERT r1 1",

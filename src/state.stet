@@ -2,16 +2,44 @@
 import server/saved_state
 import server/store
 import ./assertion { Key, Revision }
+import ./line { Line }
+import ./statement { Statement }
+
+pub data RevisionIndexes { statement: store.Index<Statement>, premise: store.Index<Statement> }
+
+pub RevisionIndexes is store.Indexes<Key, Revision> {
+  fn add_keys(edit self, _key: Key, revision: Revision) {
+    asserted = revision.assertion else return
+    @statement.add(asserted.statement)
+    for premise in asserted.premises { @premise.add(premise) }
+  }
+}
+
+// A statement may have many live lines, and stands by one of them, which is its explanation. Its
+// depth is greater than that of each premise, so these lines never form a circle.
+pub data Standing { line: Line, depth: Size }
+
+pub data StandingIndexes { premise: store.Index<Statement> }
+
+pub StandingIndexes is store.Indexes<Statement, Standing> {
+  fn add_keys(edit self, _statement: Statement, standing: Standing) {
+    for premise in standing.line.premises { @premise.add(premise) }
+  }
+}
 
 pub type State {
   // The latest revision under each id that an agency has used. A retraction is kept for good,
   // since there's no telling how long an assertion may be delayed.
-  pub revisions: store.Table<Key, Revision> = store.Table(),
+  pub revisions: store.Table<Key, Revision, store.InMemory, RevisionIndexes> = store.Table(),
+  pub readonly standing: store.Table<Statement, Standing, store.InMemory, StandingIndexes> =
+    store.Table(),
 }
 
 pub State is store.Tables
 
 pub const database = saved_state.Database<State>.new()
+
+pub fn State.new() -> State { State {} }
 
 pub State is saved_state.Stored {
   // This runs after every change, and nothing is saved if a rule is broken.
@@ -27,3 +55,21 @@ pub State is saved_state.Stored {
     proved require kept_retractions
   }
 }
+
+pub fn State.stands(self, statement: Statement) -> Bool { @standing.has(statement) }
+
+// Returns the line that a statement stands by, or none if it doesn't stand.
+pub fn State.line_of(self, statement: Statement) -> Line? { @standing.get(statement)?.line }
+
+pub fn State.stand_by(edit self, line: Line) {
+  var depth: Size = 0
+  for premise in line.premises {
+    below = @standing.get(premise) else panic("the line is live")
+    depth = max(depth, below.depth + 1)
+  }
+
+  row = Standing { line, depth }
+  if @standing.get(line.statement) != row { @standing.put(line.statement, row) }
+}
+
+pub fn State.withdraw(edit self, statement: Statement) { @standing.remove(statement) }

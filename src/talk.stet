@@ -5,8 +5,10 @@ import server/auth_throttle
 import server/config
 import server/listener
 import server/rules
+import server/store
 import ./assertion { Key, Revision }
 import ./protocol
+import ./queries
 import ./refusal { Refusal }
 import ./revise
 import ./state { database }
@@ -64,6 +66,7 @@ fn sign_in(socket: net.Conn, line: [u8], tokens: config.Tokens) -> Word {
 fn respond(peer: Word, line: [u8]) -> Text {
   match protocol.parse(line) {
     :submit(id, revision) => submit((peer, id), revision)
+    :query(query) => store.read_state(database.state(), state => queries.answer(state, query))
   }
 }
 

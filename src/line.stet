@@ -1,0 +1,44 @@
+// A line of support is one reason for a statement to stand.
+import ./assertion { Key, Revision, Version }
+import ./statement { Premises, Statement }
+
+pub type Source = asserted(key: Key, version: Version)
+
+// A line is live while all of its premises stand.
+pub data Line { statement: Statement, premises: Premises, source: Source }
+
+// Returns none for a retraction.
+pub fn of_revision(key: Key, revision: Revision) -> Line? {
+  asserted = try revision.assertion
+  Line {
+    statement: asserted.statement,
+    premises: asserted.premises,
+    source: :asserted(key, revision.version),
+  }
+}
+
+// Returns the statement's line, and then one for everything that it rests on, down to the original
+// facts. A statement appears once, however many others rest on it.
+pub fn explain(statement: Statement, line_of: fn(Statement) -> Line) -> List<Line> {
+  var lines: List<Line> = [line_of(statement)], seen = Set.of([statement]), next = 0
+  while next < lines.size {
+    for premise in copy lines[next].premises {
+      if seen.add(premise) { lines.push(line_of(premise)) }
+    }
+
+    next += 1
+  }
+
+  lines
+}
+
+// Returns the line as it's written in a reply.
+pub fn Line.written(self) -> Text {
+  because = @premises.join(" ")
+  match @source {
+    :asserted((agency, id), version) if @premises.is_empty() =>
+      "FACT {@statement} {agency} {id} {version}"
+    :asserted((agency, id), version) =>
+      "ASSERTED {@statement} {agency} {id} {version} BECAUSE {because}"
+  }
+}

@@ -1,0 +1,34 @@
+// A portal with no network or disk, for the other tests.
+import ./protocol
+import ./queries
+import ./revise { Quotas }
+import ./state { State }
+import ./statement { Word }
+
+pub data Portal { state: State = State.new(), quotas: Quotas = Quotas {} }
+
+// Handles a request as talk.stet does. A refused request's draft is discarded.
+pub fn Portal.send(edit self, peer: Word, request: Str) -> Text {
+  var draft = copy @state
+  reply = match protocol.parse(request) {
+    :query(query) => queries.answer(draft, query)
+    :submit(id, revision) => {
+      verdict = revise.submit(edit draft, (peer, id), revision, @quotas) catch e {
+        return "ERR {e.name}"
+      }
+
+      "OK {verdict.name}"
+    }
+  }
+
+  @state = draft
+  reply
+}
+
+// Sends requests that all have to be applied.
+pub fn Portal.apply(edit self, peer: Word, requests: [Str]) {
+  for request in requests { expect @send(peer, request) == "OK applied" }
+}
+
+// Lists the statements that stand, in alphabetical order.
+pub fn Portal.standing(self) -> Text { @state.standing.all().keys().join(" ") }

@@ -1,0 +1,67 @@
+import ./portal { Portal }
+
+test "a statement stands only while all of its premises do, whichever arrives first" {
+  var portal = Portal {}
+  portal.apply("tax", ["ASSERT 1 1 c(x) BECAUSE a(x) b(x)", "ASSERT 2 1 a(x)"])
+  expect portal.send("tax", "WHY c(x)") == "OK unsupported"
+
+  portal.apply("registry", ["ASSERT 1 7 b(x) BECAUSE a(x)"])
+  expect portal.send("tax", "WHY c(x)") == """
+    ASSERTED c(x) tax 1 1 BECAUSE a(x) b(x)
+    FACT a(x) tax 2 1
+    ASSERTED b(x) registry 1 7 BECAUSE a(x)
+    OK stands
+    """
+
+  portal.apply("registry", ["RETRACT 1 7"])
+  expect portal.standing() == "a(x)"
+}
+
+test "a statement outlives all but the last of its lines of support" {
+  var portal = Portal {}
+  portal.apply("tax", ["ASSERT 1 1 a(x)", "ASSERT 2 1 b(x) BECAUSE a(x)"])
+  portal.apply("registry", ["ASSERT 1 1 a(x)"])
+  portal.apply("tax", ["RETRACT 1 1"])
+  expect portal.send("tax", "WHY b(x)")
+    == "ASSERTED b(x) tax 2 1 BECAUSE a(x)\nFACT a(x) registry 1 1\nOK stands"
+
+  portal.apply("registry", ["RETRACT 1 1"])
+  expect portal.standing() == ""
+}
+
+test "a circle falls together, and comes back together when any member is grounded" {
+  var portal = Portal {}
+  portal.apply("tax", ["ASSERT 1 1 a(x) BECAUSE b(x)"])
+  portal.apply("energy", ["ASSERT 1 1 b(x) BECAUSE a(x)"])
+  expect portal.standing() == ""
+
+  portal.apply("registry", ["ASSERT 1 1 a(x)"])
+  expect portal.standing() == "a(x) b(x)"
+  portal.apply("registry", ["RETRACT 1 1"])
+  expect portal.standing() == ""
+  portal.apply("registry", ["ASSERT 1 2 b(x)"])
+  expect portal.standing() == "a(x) b(x)"
+}
+
+test "a fact that's corrected to rest on its own consequence falls" {
+  var portal = Portal {}
+  portal.apply("tax", ["ASSERT 1 1 a(x)", "ASSERT 2 1 b(x) BECAUSE a(x)"])
+  portal.apply("tax", ["ASSERT 1 2 a(x) BECAUSE {each("a(x)", "b(x)")}"])
+  expect portal.standing() == ""
+}
+
+test "an agency that has used up its ids can still correct and retract" {
+  var portal = Portal { quotas: Quotas { ids_per_agency: 1 } }
+  portal.apply("tax", ["ASSERT 1 1 a(x)"])
+  expect portal.send("tax", each("ASSERT 2 1 b(x)", "RETRACT 2 1")) == "ERR full"
+  portal.apply("tax", ["ASSERT 1 2 b(x)", "RETRACT 1 3"])
+  portal.apply("tax2", ["ASSERT 1 1 a(x)"])
+}
+
+test "an assertion is refused whole if too much would stand" {
+  var portal = Portal { quotas: Quotas { standing: 2 } }
+  portal.apply("tax", ["ASSERT 1 1 a(x)", "ASSERT 2 1 c(x) BECAUSE b(x)"])
+  expect portal.send("tax", "ASSERT 3 1 b(x)") == "ERR full"
+  portal.apply("tax", ["ASSERT 1 2 b(x)"])
+  expect portal.standing() == "b(x) c(x)"
+}
