@@ -25,6 +25,10 @@ pub fn split(text: Str) -> Parts? {
   Parts { predicate, arguments }
 }
 
+pub fn parts_of(statement: Statement) -> Parts {
+  split(statement) else panic("a statement has that form")
+}
+
 fn is_word(text: Str) -> Bool {
   1 <= text.size <= max_word_size
     and text.bytes.all(c => c is 'a'..='z' | 'A'..='Z' | '0'..='9' | '_' | '-' | '.')

@@ -1,0 +1,119 @@
+// The portal's rules, and the file that configures them. A rule is a line such as
+//
+//     heating: discount(?home) IF lives_in(?home,?district) cold(?district)
+import ./statement { Statement, Word }
+
+pub type Term = value(Word) | variable(Word)
+
+// A statement in which some arguments may be variables.
+pub data Pattern { predicate: Word, terms: List<Term> }
+
+pub data Rule { conclusion: Pattern, premises: List<Pattern> }
+
+// The values that a rule's variables have been given so far.
+pub type Bindings = Map<Word, Word>
+
+// ## Matching
+
+pub fn Term.value_in(self, bindings: Bindings) -> Word? {
+  match self {
+    :value(word) => word
+    :variable(name) => bindings.get(name)
+  }
+}
+
+// Returns the bindings with what's needed to make the pattern this statement, or none if it can't
+// be.
+pub fn Pattern.bind(self, to: Statement, bindings: Bindings) -> Bindings? {
+  parts = statement.parts_of(to)
+  if parts.predicate != @predicate or parts.arguments.size != @terms.size { return none }
+
+  var extended = copy bindings
+  for position, term in @terms {
+    argument = parts.arguments[position]
+    expected = match term {
+      :value(word) => word
+      :variable(name) => extended.get_or_insert(name, Word(argument))
+    }
+
+    if expected != argument { return none }
+  }
+
+  extended
+}
+
+// Returns none if one of its variables has no value yet.
+pub fn Pattern.fill(self, bindings: Bindings) -> Statement? {
+  var arguments = List<Word>()
+  for term in @terms { arguments.push(try term.value_in(bindings)) }
+
+  Statement("{@predicate}({arguments.join(",")})")
+}
+
+// ## The rules file
+
+pub type Mistake = malformed | too_many_premises | unbound_variable | repeated_name
+
+pub data InvalidRule { line_number: Int, mistake: Mistake }
+
+pub InvalidRule is Shown {
+  fn text(self) -> LogLine {
+    at = @line_number
+    match @mistake {
+      :malformed => "line {at}: expected a rule such as `name: b(?x) IF a(?x,value)`"
+      :too_many_premises => "line {at}: a rule may have {statement.max_premises} premises at most"
+      :unbound_variable => "line {at}: the conclusion has a variable that no premise has"
+      :repeated_name => "line {at}: an earlier rule has the same name"
+    }
+  }
+}
+
+// Returns the rules by name. A `#` begins a comment.
+pub fn parse_file(text: Str) -> Map<Word, Rule> {
+  var rules = Map<Word, Rule>()
+  for index, line in text.lines() {
+    (code, _) = line.cut('#')
+    if code.is_blank() { continue }
+
+    line_number = index + 1
+    (name, rule) = parse_rule(code) catch mistake { fail InvalidRule { line_number, mistake } }
+    if rules.has(name) { fail InvalidRule { line_number, mistake: :repeated_name } }
+    rules[name] = rule
+  }
+
+  rules
+}
+
+fn parse_rule(line: Str) -> (Word, Rule) {
+  words = line.words().list()
+
+  // A rule with no premises would let a conclusion stand without any original fact.
+  [label, first, "IF", _, ..] = words[..] else fail Mistake.malformed
+  name = parse_word(label.strip_suffix(":") else fail Mistake.malformed)
+  conclusion = parse_pattern(first)
+  premises = words[3..].map(word => parse_pattern(word))
+
+  if premises.size > statement.max_premises { fail Mistake.too_many_premises }
+  for term in conclusion.terms {
+    if term is :variable(_) and not premises.any(premise => premise.terms.has(term)) {
+      fail Mistake.unbound_variable
+    }
+  }
+
+  (name, Rule { conclusion, premises })
+}
+
+fn parse_pattern(text: Str) -> Pattern {
+  parts = statement.split(text) else fail Mistake.malformed
+  Pattern {
+    predicate: parse_word(parts.predicate),
+    terms: parts.arguments.map(argument => parse_term(argument)),
+  }
+}
+
+fn parse_term(text: Str) -> Term {
+  if text.strip_prefix("?") is some(name) { return :variable(parse_word(name)) }
+  :value(parse_word(text))
+}
+
+fn parse_word(text: Str) -> Word { Word.of(text) else fail Mistake.malformed }
