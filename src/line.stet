@@ -1,8 +1,9 @@
 // A line of support is one reason for a statement to stand.
 import ./assertion { Key, Revision, Version }
-import ./statement { Premises, Statement }
+import ./rule { Bindings, Rule }
+import ./statement { Premises, Statement, Word }
 
-pub type Source = asserted(key: Key, version: Version)
+pub type Source = asserted(key: Key, version: Version) | derived(rule: Word)
 
 // A line is live while all of its premises stand.
 pub data Line { statement: Statement, premises: Premises, source: Source }
@@ -14,6 +15,20 @@ pub fn of_revision(key: Key, revision: Revision) -> Line? {
     statement: asserted.statement,
     premises: asserted.premises,
     source: :asserted(key, revision.version),
+  }
+}
+
+// The bindings have to give each of the rule's variables a value.
+pub fn of_rule(name: Word, applied: Rule, bindings: Bindings) -> Line {
+  var premises = List<Statement>()
+  for pattern in applied.premises {
+    premises.push_unique(pattern.fill(bindings) else panic("a premise was matched"))
+  }
+
+  Line {
+    statement: applied.conclusion.fill(bindings) else panic("its variables are in the premises"),
+    premises: Premises(premises),
+    source: :derived(name),
   }
 }
 
@@ -40,5 +55,6 @@ pub fn Line.written(self) -> Text {
       "FACT {@statement} {agency} {id} {version}"
     :asserted((agency, id), version) =>
       "ASSERTED {@statement} {agency} {id} {version} BECAUSE {because}"
+    :derived(name) => "DERIVED {@statement} {name} BECAUSE {because}"
   }
 }

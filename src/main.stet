@@ -1,20 +1,26 @@
-// portal --listen HOST:PORT [--data DIR]
+// portal --listen HOST:PORT --rules FILE [--data DIR]
 //
 // Keeps the statements that agencies share, and what follows from them. PEERS has each peer's name
 // and token. README.md describes the protocol.
 import cli
+import io
 import net
 import system
 import tasks
 import server/config
 import server/listener
+import server/rules
 import server/saved_state
+import ./refusal { Refusal }
+import ./revise
+import ./rule { Rule }
 import ./state { database }
 import ./statement { Word }
 import ./talk
 
 data Options is cli.Cli {
   listen: net.Address,  // where peers connect
+  rules: cli.File,      // the file of rules
   data: cli.File?,      // the folder that holds the saved data (data by default)
 }
 
@@ -27,6 +33,19 @@ fn read_peers() -> config.Tokens {
   }
 
   tokens
+}
+
+fn read_rules(file: Path) -> Map<Word, Rule> {
+  text = io.read_text(file) catch e { fail config.exit_error(2, "--rules: {e}") }
+  rule.parse_file(text) catch e { fail config.exit_error(2, "--rules: {e}") }
+}
+
+fn apply_rules(rulebook: Map<Word, Rule>) {
+  database.change(rules.no_caller(), (state, _) => {
+    revise.configure(edit state, rulebook, revise.Quotas {})
+  }) catch Refusal(_) {
+    fail config.exit_error(2, "--rules: these rules would make too many statements stand")
+  }
 }
 
 fn serve(address: net.Address, tokens: config.Tokens) {
@@ -47,8 +66,12 @@ fn main() {
   system.private_file_modes()
   options = cli.read<Options>("portal")
   tokens = read_peers()
+  rulebook = read_rules(options.rules.path())
   data: Path = options.data?.path() else "data"
   with saved_state.Store = database.open_in(data, saved_state.Options {}) {
-    database.upkeep().run(() => serve(options.listen, tokens))
+    database.upkeep().run(() => {
+      apply_rules(rulebook)
+      serve(options.listen, tokens)
+    })
   }
 }

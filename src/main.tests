@@ -10,7 +10,12 @@ fn token_of(peer: Str) -> Text { "the-test-token-of-{peer}" }
 
 fn with_server(scenario: fn()) {
   tokens = peers.map(peer => "{peer}:{token_of(peer)}").join(",")
-  scenarios.run(main, settings: ["--listen", "127.0.0.1:8090", "PEERS={tokens}"], scenario)
+  scenarios.run(
+    main,
+    settings: ["--listen", "127.0.0.1:8090", "--rules", "rules.txt", "PEERS={tokens}"],
+    files: [("rules.txt", "heating: discount(?home) IF lives_in(?home,north)")],
+    scenario,
+  )
 }
 
 // Sends a request on a new connection. Returns the reply, which is empty if there wasn't one.
@@ -74,5 +79,16 @@ test "an agency's retraction doesn't touch another's assertion with the same id"
     expect send("registry", "ASSERT 1 1 lives_in(h17,north)") == "OK applied"
     expect send("tax", "RETRACT 1 9") == "OK applied"
     expect send("registry", "ASSERT 1 1 lives_in(h17,north)") == "OK repeated"
+  })
+}
+
+test "the configured rules are applied" {
+  with_server(() => {
+    expect send("registry", "ASSERT r1 1 lives_in(h17,north)") == "OK applied"
+    expect send("energy", "WHY discount(h17)") == """
+      DERIVED discount(h17) heating BECAUSE lives_in(h17,north)
+      FACT lives_in(h17,north) registry r1 1
+      OK stands
+      """
   })
 }

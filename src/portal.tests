@@ -2,6 +2,7 @@
 import ./protocol
 import ./queries
 import ./revise { Quotas }
+import ./rule
 import ./state { State }
 import ./statement { Word }
 
@@ -23,6 +24,11 @@ pub fn Portal.send(edit self, peer: Word, request: Str) -> Text {
 
   @state = draft
   reply
+}
+
+// Changes the rules, as a restart with this file does.
+pub fn Portal.configure(edit self, file: Str) {
+  revise.configure(edit @state, rule.parse_file(file), @quotas)
 }
 
 // Sends requests that all have to be applied.

@@ -1,11 +1,12 @@
-// Applies what an agency says, and all that follows from it. It edits a draft of the State, which
-// is discarded if it fails.
+// Applies what an agency says, or a change of rules, and all that follows from it. Each edits a
+// draft of the State, which is discarded if it fails.
 import ./assertion { Key, Revision, Verdict }
-import ./line { Line }
+import ./line
 import ./refusal { Refusal }
+import ./rule { Rule }
 import ./state { State }
-import ./statement { Statement }
-import ./support
+import ./statement { Statement, Word }
+import ./support { Newcomers }
 
 pub data Quotas { ids_per_agency: Size = 1_000_000, standing: Size = 1_000_000 }
 
@@ -27,12 +28,39 @@ pub fn submit(edit state: State, key: Key, revision: Revision, quotas: Quotas) -
     if state.line_of(ended.statement) == ended { reconsider(edit state, [ended.statement]) }
   }
 
-  if line.of_revision(key, revision) is some(begun) and support.is_live(state, begun) {
-    derive(edit state, [begun], quotas)
+  if line.of_revision(key, revision) is some(begun) {
+    var newcomers = Newcomers(room_left(state, quotas))
+    newcomers.add_if_live(state, begun)
+    derive(edit state, newcomers, quotas)
   }
 
   verdict
 }
+
+// Makes these the portal's rules.
+pub fn configure(edit state: State, rules: Map<Word, Rule>, quotas: Quotas) {
+  saved = state.rulebook.all().to_map()
+  if saved == rules { return }
+
+  ended = saved.keys().filter(name => rules.get(name) != saved.get(name))
+  begun = rules.keys().filter(name => rules.get(name) != saved.get(name))
+  for name in ended { state.rulebook.remove(name) }
+  for name in begun { state.rulebook.put(name, rules[name]) }
+
+  var unsupported = List<Statement>()
+  for row in state.standing.all() {
+    if row.value().line.source is :derived(name) and ended.has(name) { unsupported.push(row.key()) }
+  }
+
+  reconsider(edit state, unsupported)
+
+  var newcomers = Newcomers(room_left(state, quotas))
+  for name in begun { newcomers.add_conclusions(state, name, rules[name], Map()) }
+
+  derive(edit state, newcomers, quotas)
+}
+
+fn room_left(state: State, quotas: Quotas) -> Int { quotas.standing - state.standing.size() }
 
 // These statements have lost the lines that they stood by. Each of them, and each that depends on
 // one, either gets a line that's still grounded or is withdrawn.
@@ -46,15 +74,15 @@ fn reconsider(edit state: State, unsupported: [Statement]) {
   for statement in doubted { state.withdraw(statement) }
 }
 
-// Makes the statements of these live lines stand, and then whatever follows from them.
-fn derive(edit state: State, take lines: List<Line>, quotas: Quotas) {
-  var to_apply = Deque<Line>()
-  for each_line in take lines { to_apply.push_back(each_line) }
+// Makes the newcomers stand, and then whatever follows from them, a round at a time.
+fn derive(edit state: State, take first: Newcomers, quotas: Quotas) {
+  var round = first
+  while not round.lines.is_empty() {
+    for _, found in round.lines { state.stand_by(found) }
 
-  while to_apply.pop_front() is some(next) {
-    if state.stands(next.statement) { continue }
-    if state.standing.size() >= quotas.standing { fail Refusal.full }
-    state.stand_by(next)
-    for found in support.consequences(state, next.statement) { to_apply.push_back(found) }
+    var next = Newcomers(room_left(state, quotas))
+    for statement, _ in round.lines { next.add_consequences(state, statement) }
+
+    round = next
   }
 }

@@ -65,3 +65,52 @@ test "an assertion is refused whole if too much would stand" {
   portal.apply("tax", ["ASSERT 1 2 b(x)"])
   expect portal.standing() == "b(x) c(x)"
 }
+
+// ## Rules
+
+const heating = "heating: discount(?home) IF lives_in(?home,?district) cold(?district)"
+
+test "a rule's conclusion follows a correction" {
+  var portal = Portal {}
+  portal.configure(heating)
+  portal.apply("registry", ["ASSERT 1 1 lives_in(h1,north)", "ASSERT 2 1 lives_in(h2,south)"])
+  portal.apply("weather", ["ASSERT 1 1 cold(north)"])
+  expect portal.send("tax", "WHY discount(h1)") == """
+    DERIVED discount(h1) heating BECAUSE lives_in(h1,north) cold(north)
+    FACT lives_in(h1,north) registry 1 1
+    FACT cold(north) weather 1 1
+    OK stands
+    """
+
+  portal.apply("weather", ["ASSERT 1 2 cold(south)"])
+  expect portal.standing() == "cold(south) discount(h2) lives_in(h1,north) lives_in(h2,south)"
+}
+
+test "a rule and an agency that echo each other fall together" {
+  var portal = Portal {}
+  portal.configure(heating)
+  portal.apply("weather", ["ASSERT 1 1 cold(north)"])
+  portal.apply("registry", ["ASSERT 1 1 lives_in(h1,north)"])
+  portal.apply("energy", ["ASSERT 1 1 lives_in(h1,north) BECAUSE discount(h1)"])
+  portal.apply("registry", ["RETRACT 1 1"])
+  expect portal.standing() == "cold(north)"
+}
+
+test "a change of rules applies to what's already known" {
+  var portal = Portal {}
+  portal.apply("tax", ["ASSERT 1 1 a(x)", "ASSERT 2 1 ab(y)", "ASSERT 3 1 d(x) BECAUSE b(x)"])
+  portal.configure("r: b(?v) IF a(?v)")
+  expect portal.standing() == "a(x) ab(y) b(x) d(x)"
+  portal.configure("r: b(?v) IF ab(?v)")
+  expect portal.standing() == "a(x) ab(y) b(y)"
+  portal.configure("")
+  expect portal.standing() == "a(x) ab(y)"
+}
+
+test "a rule's conclusions count toward what may stand" {
+  var portal = Portal { quotas: Quotas { standing: 6 } }
+  portal.configure("r: pair(?x,?y) IF a(?x) a(?y)")
+  portal.apply("tax", ["ASSERT 1 1 a(1)", "ASSERT 2 1 a(2)"])
+  expect portal.send("tax", "ASSERT 3 1 a(3)") == "ERR full"
+  expect portal.standing() == "a(1) a(2) pair(1,1) pair(1,2) pair(2,1) pair(2,2)"
+}

@@ -3,7 +3,8 @@ import server/saved_state
 import server/store
 import ./assertion { Key, Revision }
 import ./line { Line }
-import ./statement { Statement }
+import ./rule { Rule }
+import ./statement { Statement, Word }
 
 pub data RevisionIndexes { statement: store.Index<Statement>, premise: store.Index<Statement> }
 
@@ -19,11 +20,18 @@ pub RevisionIndexes is store.Indexes<Key, Revision> {
 // depth is greater than that of each premise, so these lines never form a circle.
 pub data Standing { line: Line, depth: Size }
 
-pub data StandingIndexes { premise: store.Index<Statement> }
+pub type ArgumentKey = (Word, Int, Word)  // A predicate, a position, and the argument that's there.
+
+pub data StandingIndexes { premise: store.Index<Statement>, argument: store.Index<ArgumentKey> }
 
 pub StandingIndexes is store.Indexes<Statement, Standing> {
-  fn add_keys(edit self, _statement: Statement, standing: Standing) {
+  fn add_keys(edit self, key: Statement, standing: Standing) {
     for premise in standing.line.premises { @premise.add(premise) }
+
+    parts = statement.parts_of(key)
+    for position, argument in parts.arguments {
+      @argument.add((Word(parts.predicate), position, Word(argument)))
+    }
   }
 }
 
@@ -33,6 +41,9 @@ pub type State {
   pub revisions: store.Table<Key, Revision, store.InMemory, RevisionIndexes> = store.Table(),
   pub readonly standing: store.Table<Statement, Standing, store.InMemory, StandingIndexes> =
     store.Table(),
+
+  // The rules that `standing` was derived by. They're saved so that a start can tell what changed.
+  pub rulebook: store.Table<Word, Rule> = store.Table(),
 }
 
 pub State is store.Tables

@@ -1,13 +1,14 @@
 // Finds lines of support, and works out what survives the loss of some. Nothing here edits.
 import ./assertion { Key, Revision }
 import ./grounding { Step }
+import ./join
 import ./line { Line }
+import ./refusal { Refusal }
+import ./rule { Bindings, Rule }
 import ./state { State }
-import ./statement { Statement }
+import ./statement { Statement, Word }
 
-pub fn is_live(state: State, line: Line) -> Bool {
-  line.premises.all(premise => state.stands(premise))
-}
+fn is_live(state: State, line: Line) -> Bool { line.premises.all(premise => state.stands(premise)) }
 
 fn asserted_line(key: Key, revision: Revision) -> Line {
   line.of_revision(key, revision) else panic("a retraction isn't indexed")
@@ -19,15 +20,69 @@ fn visit_lines_for(state: State, statement: Statement, visit: fn(Line) -> Bool) 
     found = asserted_line(row.key(), row.value())
     if is_live(state, found) and not visit(found) { return }
   }
+
+  for (name, applied) in state.rulebook.all().to_list() {
+    bindings = applied.conclusion.bind(statement, Map()) else continue
+    goes_on = join.visit_matches(
+      state,
+      applied.premises,
+      bindings,
+      complete => visit(line.of_rule(name, applied, complete)),
+    )
+    if not goes_on { return }
+  }
 }
 
-// Returns live lines that have this premise, including one for each statement that it lets stand.
-pub fn consequences(state: State, premise: Statement) -> List<Line> {
-  state.revisions
-    .all_with_key(it => it.premise, premise)
-    .map(row => asserted_line(row.key(), row.value()))
-    .filter(found => is_live(state, found))
+// ## Gaining support
+
+// A live line for each of some statements that don't stand yet. A rule can multiply statements, so
+// the search for them fails as soon as there are more than there's room for.
+pub type Newcomers { room: Int, pub readonly lines: Map<Statement, Line> = Map() }
+
+pub fn Newcomers.new(room: Int) -> Newcomers { Newcomers { room } }
+
+pub fn Newcomers.add_if_live(edit self, state: State, found: Line) {
+  if state.stands(found.statement) or not is_live(state, found) { return }
+  if not @add(found) { fail Refusal.full }
 }
+
+// Adds what follows directly from a statement that has begun to stand.
+pub fn Newcomers.add_consequences(edit self, state: State, premise: Statement) {
+  for row in state.revisions.all_with_key(it => it.premise, premise) {
+    @add_if_live(state, asserted_line(row.key(), row.value()))
+  }
+
+  for (name, applied) in state.rulebook.all().to_list() {
+    for pattern in applied.premises {
+      @add_conclusions(state, name, applied, pattern.bind(premise, Map()) else continue)
+    }
+  }
+}
+
+// Adds what a rule concludes from these bindings.
+pub fn Newcomers.add_conclusions(
+  edit self,
+  state: State,
+  name: Word,
+  applied: Rule,
+  bindings: Bindings,
+) {
+  fits = join.visit_new_conclusions(
+    state,
+    applied.conclusion,
+    applied.premises,
+    bindings,
+    complete => @add(line.of_rule(name, applied, complete)),
+  )
+  if not fits { fail Refusal.full }
+}
+
+fn Newcomers.add(edit self, found: Line) -> Bool {
+  if not @lines.has(found.statement) { @lines[found.statement] = found }
+  @lines.size <= @room
+}
+
+// ## Losing support
 
 // Returns these statements, and all whose explanations lead through one of them. Any other has a
 // chain of support that doesn't need them.
