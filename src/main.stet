@@ -11,6 +11,7 @@ import server/config
 import server/listener
 import server/rules
 import server/saved_state
+import server/saved_state_disk
 import ./refusal { Refusal }
 import ./revise
 import ./rule { Rule }
@@ -68,7 +69,7 @@ fn main() {
   tokens = read_peers()
   rulebook = read_rules(options.rules.path())
   data: Path = options.data?.path() else "data"
-  with saved_state.Store = database.open_in(data, saved_state.Options {}) {
+  with saved_state.Store = saved_state_disk.open_in(database, data, saved_state.Options {}) {
     database.upkeep().run(() => {
       apply_rules(rulebook)
       serve(options.listen, tokens)

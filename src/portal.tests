@@ -1,18 +1,22 @@
 // A portal with no network or disk, for the other tests.
 import ./protocol
-import ./queries
+import ./queries { PageLimits }
 import ./revise { Quotas }
 import ./rule
 import ./state { State }
 import ./statement { Word }
 
-pub data Portal { state: State = State.new(), quotas: Quotas = Quotas {} }
+pub data Portal {
+  state: State = State.new(),
+  quotas: Quotas = Quotas {},
+  page: PageLimits = PageLimits {},
+}
 
 // Handles a request as talk.stet does. A refused request's draft is discarded.
 pub fn Portal.send(edit self, peer: Word, request: Str) -> Text {
   var draft = copy @state
   reply = match protocol.parse(request) {
-    :query(query) => queries.answer(draft, query)
+    :query(query) => queries.answer(draft, query, @page) catch e { return "ERR {e.name}" }
     :submit(id, revision) => {
       verdict = revise.submit(edit draft, (peer, id), revision, @quotas) catch e {
         return "ERR {e.name}"

@@ -1,13 +1,16 @@
 // Parses a line into a request. README.md lists the commands.
-import ./assertion { Assertion, Revision, Version }
+import ./assertion { Assertion, Revision }
+import ./history { EventNumber }
 import ./refusal { Refusal }
 import ./statement { Premises, Statement, Word }
 
 // There's room for a statement and all of its premises, each at its longest.
 pub const max_line_size = 16 << 10
 
+const max_predicates = 100
+
 pub type Request = submit(id: Word, revision: Revision) | query(Query)
-pub type Query = why(Statement)
+pub type Query = why(Statement) | collect(cursor: EventNumber, predicates: Set<Word>)
 
 // Returns the token in a connection's first line.
 pub fn parse_sign_in(line: [u8]) -> Str {
@@ -18,13 +21,14 @@ pub fn parse(line: [u8]) -> Request {
   words = (line.utf8() else fail Refusal.unknown).words().list()
   match words[..] {
     ["ASSERT", id, version, _, ..] => :submit(parse_word(id), Revision {
-      version: parse_version(version),
+      version: parse_number(version),
       assertion: parse_assertion(words[3..]),
     })
     ["RETRACT", id, version] =>
-      :submit(parse_word(id), Revision { version: parse_version(version), assertion: none })
+      :submit(parse_word(id), Revision { version: parse_number(version), assertion: none })
     ["WHY", statement] => :query(:why(parse_statement(statement)))
-    ["ASSERT" | "RETRACT" | "WHY", ..] => fail Refusal.bad
+    ["COLLECT", cursor, ..] => :query(:collect(parse_number(cursor), parse_predicates(words[2..])))
+    ["ASSERT" | "RETRACT" | "WHY" | "COLLECT", ..] => fail Refusal.bad
     else => fail Refusal.unknown
   }
 }
@@ -48,16 +52,25 @@ fn parse_premises(words: [Str]) -> Premises {
   Premises.of(premises) else fail Refusal.bad
 }
 
+fn parse_predicates(words: [Str]) -> Set<Word> {
+  if words.size > max_predicates { fail Refusal.bad }
+  Set.of(words.map(word => parse_word(word)))
+}
+
 fn parse_word(word: Str) -> Word { Word.of(word) else fail Refusal.bad }
 
 fn parse_statement(word: Str) -> Statement { Statement.of(word) else fail Refusal.bad }
 
-fn parse_version(word: Str) -> Version { word.parse_digits(10) else fail Refusal.bad }
+fn parse_number(word: Str) -> Int { word.parse_digits(10) else fail Refusal.bad }
 
 test "a command with bad arguments is refused" {
   line = each(
     "ASSERT",
     "WHY a",
+    "COLLECT",
+    "COLLECT -1",
+    "COLLECT 0 a(x)",
+    "COLLECT 0{" a".repeat(101)}",
     "RETRACT r1",
     "RETRACT r1 1 a(x)",
     "ASSERT r1 1",

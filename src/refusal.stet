@@ -5,3 +5,4 @@ pub type Refusal =
   | bad       // An argument is missing, malformed or out of range.
   | conflict  // The agency has used this version of this id for a different assertion.
   | full      // It would go over a quota.
+  | ahead     // The cursor is past the last event, so it isn't from this portal's history.

@@ -22,6 +22,7 @@ pub fn submit(edit state: State, key: Key, revision: Revision, quotas: Quotas) -
     fail Refusal.full
   }
 
+  before = copy state
   state.revisions.put(key, revision)
   if known is some(earlier) and line.of_revision(key, earlier) is some(ended) {
     // If the statement stands by another line, nothing depends on this one.
@@ -34,6 +35,11 @@ pub fn submit(edit state: State, key: Key, revision: Revision, quotas: Quotas) -
     derive(edit state, newcomers, quotas)
   }
 
+  state.record_since(before, match revision.assertion {
+    some(_) => :asserted(key, revision.version)
+    none => :retracted(key, revision.version)
+  })
+
   verdict
 }
 
@@ -42,6 +48,7 @@ pub fn configure(edit state: State, rules: Map<Word, Rule>, quotas: Quotas) {
   saved = state.rulebook.all().to_map()
   if saved == rules { return }
 
+  before = copy state
   ended = saved.keys().filter(name => rules.get(name) != saved.get(name))
   begun = rules.keys().filter(name => rules.get(name) != saved.get(name))
   for name in ended { state.rulebook.remove(name) }
@@ -58,6 +65,7 @@ pub fn configure(edit state: State, rules: Map<Word, Rule>, quotas: Quotas) {
   for name in begun { newcomers.add_conclusions(state, name, rules[name], Map()) }
 
   derive(edit state, newcomers, quotas)
+  state.record_since(before, :rules)
 }
 
 fn room_left(state: State, quotas: Quotas) -> Int { quotas.standing - state.standing.size() }

@@ -2,6 +2,7 @@
 import server/saved_state
 import server/store
 import ./assertion { Key, Revision }
+import ./history { Cause, Difference, History }
 import ./line { Line }
 import ./rule { Rule }
 import ./statement { Statement, Word }
@@ -44,6 +45,7 @@ pub type State {
 
   // The rules that `standing` was derived by. They're saved so that a start can tell what changed.
   pub rulebook: store.Table<Word, Rule> = store.Table(),
+  pub readonly history: History = History.new(),
 }
 
 pub State is store.Tables
@@ -84,3 +86,19 @@ pub fn State.stand_by(edit self, line: Line) {
 }
 
 pub fn State.withdraw(edit self, statement: Statement) { @standing.remove(statement) }
+
+// Adds to the history how what stands differs from `before`, a copy from the start of this change.
+// So a statement that was withdrawn and then derived again is neither lost nor gained.
+pub fn State.record_since(edit self, before: State, cause: Cause) {
+  var differences = List<Difference>()
+  _ = @standing.all_changes(before.standing, (statement, was, now) => {
+    if was?.line != now?.line {
+      differences.push(Difference { statement, was: was?.line, now: now?.line })
+    }
+
+    true
+  })
+
+  differences.sort_by(difference => difference.statement[..])
+  @history.record(cause, differences)
+}

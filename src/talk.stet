@@ -19,6 +19,7 @@ pub const options: listener.Options = listener.Options {
   request_read_timeout: 30s,
   shutdown_timeout: 10s,
   files_per_connection: 0,
+  memory_per_connection: 512 << 10,
 }
 
 pub fn handle_connection(edit connection: listener.Connection, tokens: config.Tokens) {
@@ -66,7 +67,10 @@ fn sign_in(socket: net.Conn, line: [u8], tokens: config.Tokens) -> Word {
 fn respond(peer: Word, line: [u8]) -> Text {
   match protocol.parse(line) {
     :submit(id, revision) => submit((peer, id), revision)
-    :query(query) => store.read_state(database.state(), state => queries.answer(state, query))
+    :query(query) => store.read_state(
+      database.state(),
+      state => queries.answer(state, query, queries.PageLimits {}),
+    )
   }
 }
 

@@ -1,0 +1,59 @@
+import ./portal { Portal }
+
+// Returns the reply to a COLLECT without its causes and explanations.
+fn headlines(edit portal: Portal, request: Str) -> Text {
+  portal.send("peer", request)
+    .lines()
+    .filter(text => text.cut(' ').0 is "GAINED" | "LOST" | "OK")
+    .join(", ")
+}
+
+test "each gain and loss is explained as things were then" {
+  var portal = Portal {}
+  portal.configure("r: b(?v) IF a(?v)")
+  portal.apply("tax", ["ASSERT t 1 a(x)"])
+  portal.apply("registry", ["ASSERT r 1 a(x)"])
+  portal.apply("tax", ["RETRACT t 2"])
+  portal.apply("registry", ["ASSERT r 2 a(y)"])
+  portal.configure("")
+  expect portal.send("energy", "COLLECT 0 b") == """
+    GAINED b(x) 2
+    CAUSE 1 ASSERT tax t 1
+    DERIVED b(x) r BECAUSE a(x)
+    FACT a(x) tax t 1
+    LOST b(x) 4
+    CAUSE 3 ASSERT registry r 2
+    DERIVED b(x) r BECAUSE a(x)
+    FACT a(x) registry r 1
+    GAINED b(y) 6
+    CAUSE 3 ASSERT registry r 2
+    DERIVED b(y) r BECAUSE a(y)
+    FACT a(y) registry r 2
+    LOST b(y) 7
+    CAUSE 4 RULES
+    DERIVED b(y) r BECAUSE a(y)
+    FACT a(y) registry r 2
+    OK done 7
+    """
+}
+
+test "a conclusion that holds before and after a correction is neither lost nor gained" {
+  var portal = Portal {}
+  portal.configure("r: resident(?home) IF lives_in(?home,?district)")
+  portal.apply("registry", ["ASSERT 1 1 lives_in(h,north)", "ASSERT 1 2 lives_in(h,east)"])
+  expect headlines(edit portal, "COLLECT 2")
+    == "LOST lives_in(h,north) 3, GAINED lives_in(h,east) 4, OK done 4"
+}
+
+test "a page ends at either limit, and the next begins where it ended" {
+  var portal = Portal { page: each(PageLimits { events: 2 }, PageLimits { bytes: 60 }) }
+  for id, fact in ["c(1)", "a(1)", "b(1)", "a(2)", "c(2)", "b(2)"] {
+    portal.apply("tax", ["ASSERT {id} 1 {fact}"])
+  }
+
+  expect headlines(edit portal, "COLLECT 0 a c a") == "GAINED c(1) 1, GAINED a(1) 2, OK more 2"
+  expect headlines(edit portal, "COLLECT 2 a c") == "GAINED a(2) 4, GAINED c(2) 5, OK done 6"
+  expect headlines(edit portal, "COLLECT 2") == "GAINED b(1) 3, GAINED a(2) 4, OK more 4"
+  expect portal.send("peer", "COLLECT 6") == "OK done 6"
+  expect portal.send("peer", "COLLECT 7") == "ERR ahead"
+}
