@@ -10,7 +10,11 @@ pub const max_line_size = 16 << 10
 const max_predicates = 100
 
 pub type Request = submit(id: Word, revision: Revision) | query(Query)
-pub type Query = why(Statement) | collect(cursor: EventNumber, predicates: Set<Word>)
+
+pub type Query =
+  | why(Statement)
+  | support(statement: Statement, skip: Int)
+  | collect(cursor: EventNumber, predicates: Set<Word>)
 
 // Returns the token in a connection's first line.
 pub fn parse_sign_in(line: [u8]) -> Str {
@@ -27,8 +31,10 @@ pub fn parse(line: [u8]) -> Request {
     ["RETRACT", id, version] =>
       :submit(parse_word(id), Revision { version: parse_number(version), assertion: none })
     ["WHY", statement] => :query(:why(parse_statement(statement)))
+    ["SUPPORT", statement] => :query(:support(parse_statement(statement), 0))
+    ["SUPPORT", statement, skip] => :query(:support(parse_statement(statement), parse_number(skip)))
     ["COLLECT", cursor, ..] => :query(:collect(parse_number(cursor), parse_predicates(words[2..])))
-    ["ASSERT" | "RETRACT" | "WHY" | "COLLECT", ..] => fail Refusal.bad
+    ["ASSERT" | "RETRACT" | "WHY" | "SUPPORT" | "COLLECT", ..] => fail Refusal.bad
     else => fail Refusal.unknown
   }
 }
@@ -67,6 +73,7 @@ test "a command with bad arguments is refused" {
   line = each(
     "ASSERT",
     "WHY a",
+    "SUPPORT a(x) first",
     "COLLECT",
     "COLLECT -1",
     "COLLECT 0 a(x)",

@@ -5,13 +5,15 @@ import ./protocol { Query }
 import ./refusal { Refusal }
 import ./state { State }
 import ./statement { Statement, Word }
+import ./support
 
-// A page of events ends once it reaches either limit. An explanation is never cut short.
-pub data PageLimits { events: Size = 1_000, bytes: Size = 256 << 10 }
+// A page of events or lines ends once it reaches either limit. An explanation is never cut short.
+pub data PageLimits { items: Size = 1_000, bytes: Size = 256 << 10 }
 
 pub fn answer(state: State, query: Query, limits: PageLimits) -> Text {
   match query {
     :why(statement) => why(state, statement)
+    :support(statement, skip) => list_support(state, statement, skip, limits)
     :collect(cursor, predicates) => collect(state.history, cursor, predicates, limits)
   }
 }
@@ -25,12 +27,39 @@ fn why(state: State, statement: Statement) -> Text {
   "{written(lines)}OK stands"
 }
 
+// A line is an echo if one of its premises stands only because the statement itself does.
+fn list_support(state: State, statement: Statement, skip: Int, limits: PageLimits) -> Text {
+  var lines = List<Line>(), passed = 0, bytes = 0, has_more = false
+  support.visit_lines_for(state, statement, found => {
+    has_more = lines.size == limits.items or bytes >= limits.bytes
+    if has_more { return false }
+    passed += 1
+    if passed > skip {
+      bytes += found.written().size
+      lines.push(found)
+    }
+
+    true
+  })
+
+  are_all_facts = lines.all(found => found.premises.is_empty())
+  falling = if are_all_facts { Set<Statement>() } else { support.falling_with(state, statement) }
+
+  var page = ""
+  for found in lines {
+    is_echo = found.premises.any(premise => falling.has(premise))
+    page.add("{if is_echo { "ECHO" } else { "INDEPENDENT" }} {found.written()}\n")
+  }
+
+  "{page}OK {if has_more { "more" } else { "done" }} {passed}"
+}
+
 fn collect(past: History, cursor: EventNumber, predicates: Set<Word>, limits: PageLimits) -> Text {
   if cursor > past.last_event { fail Refusal.ahead }
 
   var page = "", last_sent = cursor
-  for sent, (number, event) in past.events_after(cursor, predicates, limits.events + 1) {
-    if sent == limits.events or page.size >= limits.bytes { return "{page}OK more {last_sent}" }
+  for sent, (number, event) in past.events_after(cursor, predicates, limits.items + 1) {
+    if sent == limits.items or page.size >= limits.bytes { return "{page}OK more {last_sent}" }
     page.add("{event.kind.name.upper_ascii()} {event.statement} {number}\n")
     page.add("CAUSE {event.change} {written_cause(event.cause)}\n")
     page.add(written(past.explain(event)))

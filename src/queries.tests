@@ -46,7 +46,7 @@ test "a conclusion that holds before and after a correction is neither lost nor 
 }
 
 test "a page ends at either limit, and the next begins where it ended" {
-  var portal = Portal { page: each(PageLimits { events: 2 }, PageLimits { bytes: 60 }) }
+  var portal = Portal { page: each(PageLimits { items: 2 }, PageLimits { bytes: 60 }) }
   for id, fact in ["c(1)", "a(1)", "b(1)", "a(2)", "c(2)", "b(2)"] {
     portal.apply("tax", ["ASSERT {id} 1 {fact}"])
   }
@@ -56,4 +56,25 @@ test "a page ends at either limit, and the next begins where it ended" {
   expect headlines(edit portal, "COLLECT 2") == "GAINED b(1) 3, GAINED a(2) 4, OK more 4"
   expect portal.send("peer", "COLLECT 6") == "OK done 6"
   expect portal.send("peer", "COLLECT 7") == "ERR ahead"
+}
+
+test "an echo is listed apart from independent support, until it has a source of its own" {
+  var portal = Portal {}
+  portal.configure("r: a(?v) IF b(?v)")
+  portal.apply("registry", ["ASSERT 1 1 a(x)", "ASSERT 2 1 a(x) BECAUSE missing(x)"])
+  portal.apply("tax", ["ASSERT 1 1 b(x) BECAUSE a(x)"])
+  expect portal.send("tax", "SUPPORT a(x)")
+    == "INDEPENDENT FACT a(x) registry 1 1\nECHO DERIVED a(x) r BECAUSE b(x)\nOK done 2"
+
+  portal.apply("energy", ["ASSERT 1 1 b(x)"])
+  expect portal.send("tax", "SUPPORT a(x) 1")
+    == "INDEPENDENT DERIVED a(x) r BECAUSE b(x)\nOK done 2"
+  expect portal.send("tax", "SUPPORT missing(x)") == "OK done 0"
+}
+
+test "lines of support come in pages" {
+  var portal = Portal { page: each(PageLimits { items: 1 }, PageLimits { bytes: 1 }) }
+  portal.apply("tax", ["ASSERT 1 1 a(x)", "ASSERT 2 1 a(x)"])
+  expect portal.send("tax", "SUPPORT a(x)") == "INDEPENDENT FACT a(x) tax 1 1\nOK more 1"
+  expect portal.send("tax", "SUPPORT a(x) 1") == "INDEPENDENT FACT a(x) tax 2 1\nOK done 2"
 }

@@ -15,7 +15,7 @@ fn asserted_line(key: Key, revision: Revision) -> Line {
 }
 
 // Visits the live lines for a statement, until `visit` returns false.
-fn visit_lines_for(state: State, statement: Statement, visit: fn(Line) -> Bool) {
+pub fn visit_lines_for(state: State, statement: Statement, visit: fn(Line) -> Bool) {
   for row in state.revisions.all_with_key(it => it.statement, statement) {
     found = asserted_line(row.key(), row.value())
     if is_live(state, found) and not visit(found) { return }
@@ -99,9 +99,11 @@ pub fn with_dependents(state: State, statements: [Statement]) -> Set<Statement> 
 
 // Returns a line for each doubted statement that's still grounded, with premises before what rests
 // on them. Doubted statements can't vouch for each other, which is how a circle falls.
-pub fn survivors(state: State, doubted: Set<Statement>) -> List<Line> {
+// The statement in `without` is taken to have no lines at all.
+pub fn survivors(state: State, doubted: Set<Statement>, without: Statement? = none) -> List<Line> {
   var lines = List<Line>(), steps = List<Step>()
   for statement in doubted {
+    if without == statement { continue }
     visit_lines_for(state, statement, found => {
       needs = found.premises.filter(premise => doubted.has(premise))
       is_enough = needs.is_empty()
@@ -112,4 +114,14 @@ pub fn survivors(state: State, doubted: Set<Statement>) -> List<Line> {
   }
 
   grounding.ground(steps).map(at => lines[at])
+}
+
+// Returns this statement, and all that would be withdrawn along with it.
+pub fn falling_with(state: State, statement: Statement) -> Set<Statement> {
+  var falling = with_dependents(state, [statement])
+  for survivor in survivors(state, falling, without: statement) {
+    falling.swap_remove(survivor.statement)
+  }
+
+  falling
 }
