@@ -1,0 +1,176 @@
+// Compares the portal with a slow model that's written from the spec. The model works everything
+// out afresh from the messages received, and sees only the text of the portal's replies.
+import random
+import ./portal { Portal }
+import ./statement { Word }
+
+const statements = ["p(1)", "p(2)", "q(1)", "q(2)", "e(1,1)", "e(1,2)", "e(2,1)", "e(2,2)"]
+
+// Two have the same name, so that a change of rules can redefine one.
+const rule_choices = [
+  ("a", "q(?x) IF p(?x)"),
+  ("a", "p(?x) IF q(?x)"),
+  ("b", "p(?y) IF q(?x) e(?x,?y)"),
+  ("c", "e(?x,?z) IF e(?x,?y) e(?y,?z)"),
+  ("d", "e(?x,?x) IF p(?x) q(?y)"),
+  ("e", "q(1) IF e(?x,?x) e(2,?y)"),
+]
+
+// A retraction says nothing. An assertion says its statement, and then its premises.
+data Message { agency: Text, id: Int, version: Int, says: List<Text> }
+
+data Model { received: List<Message> = [], rules: Map<Text, Text> = Map() }
+
+// A line of support, as a reply would write it.
+data Reason { statement: Text, premises: List<Text>, text: Text }
+
+// Of the messages under one id, the highest version counts, then a retraction, then the first.
+fn Model.current(self) -> List<Message> {
+  var latest = Map<(Text, Int), Message>()
+  for message in @received.reversed().sorted_by(sent => (sent.version, sent.says.is_empty())) {
+    latest[(message.agency, message.id)] = message
+  }
+
+  latest.values()
+}
+
+fn Model.reasons(self) -> List<Reason> {
+  var reasons = List<Reason>()
+  for message in @current() {
+    statement = message.says.first() else continue
+    premises = Set.of(message.says[1..]).keys().sorted()
+    origin = "{statement} {message.agency} {message.id} {message.version}"
+    text = if premises.is_empty() {
+      "FACT {origin}"
+    } else {
+      "ASSERTED {origin} BECAUSE {premises.join(" ")}"
+    }
+
+    reasons.push(Reason { statement, premises, text })
+  }
+
+  for name, rule in @rules {
+    for n in 0..8 {
+      filled = rule
+        .replace("?x", "{1 + n % 2}")
+        .replace("?y", "{1 + n / 2 % 2}")
+        .replace("?z", "{1 + n / 4}")
+      words = filled.words().map(word => "{word}")
+      premises = Set.of(words[2..]).keys()
+      text = "DERIVED {words[0]} {name} BECAUSE {premises.join(" ")}"
+      reasons.push_unique(Reason { statement: words[0], premises, text })
+    }
+  }
+
+  reasons
+}
+
+fn standing(reasons: [Reason]) -> Set<Text> {
+  var found = Set<Text>()
+  for _ in statements {
+    for reason in reasons {
+      if reason.premises.all(premise => found.has(premise)) { found.add(reason.statement) }
+    }
+  }
+
+  found
+}
+
+// Each line has to be true, and together they have to ground the statement, which comes first.
+fn check_explanation(statement: Str, lines: [Str], reasons: [Reason]) {
+  used = reasons.filter(reason => lines.has(reason.text))
+  expect used.size == lines.size and standing(used).size == lines.size
+  expect lines[0].words().get(1) == statement
+}
+
+fn check_queries(edit portal: Portal, reasons: [Reason]) {
+  stands = standing(reasons)
+  for statement in statements {
+    why = portal.send("peer", "WHY {statement}")
+    if stands.has(statement) {
+      lines = (why.strip_suffix("\nOK stands") else panic("it should stand")).lines()
+      check_explanation(statement, lines, reasons)
+    } else {
+      expect why == "OK unsupported"
+    }
+
+    without = standing(reasons.filter(reason => reason.statement != statement))
+    var expected = List<Text>()
+    for reason in reasons {
+      if reason.statement != statement or not stands.has_all(Set.of(reason.premises)) { continue }
+      label = if without.has_all(Set.of(reason.premises)) { "INDEPENDENT" } else { "ECHO" }
+      expected.push("{label} {reason.text}")
+    }
+
+    expected.push("OK done {expected.size}")
+    support = portal.send("peer", "SUPPORT {statement}")
+    expect support.lines().sorted().join("\n") == expected.sorted().join("\n")
+  }
+}
+
+// The events have to be just the difference between the two, with the losses first.
+fn check_events(page: Str, cursor: Int, cause: Str, before: [Reason], after: [Reason]) -> Int {
+  lost = standing(before).difference(standing(after)).keys().sorted()
+  gained = standing(after).difference(standing(before)).keys().sorted()
+  lines = page.lines()
+  var at = 0
+  for index, statement in lost + gained {
+    is_lost = index < lost.size
+    expect lines[at] == "{if is_lost { "LOST" } else { "GAINED" }} {statement} {cursor + index + 1}"
+    expect lines[at + 1].starts_with("CAUSE ") and lines[at + 1].ends_with(cause)
+    at += 2
+    size = lines[at..].find_where(text => text.cut(' ').0 is "LOST" | "GAINED" | "OK")
+      else panic("no OK")
+    check_explanation(statement, lines[at..at + size], if is_lost { before } else { after })
+    at += size
+  }
+
+  next_cursor = cursor + lost.size + gained.size
+  expect lines[at..].join("\n") == "OK done {next_cursor}"
+  next_cursor
+}
+
+// Takes a random step in both, and returns how an event's cause would describe it.
+fn take_step(edit rng: random.Rng, now: Int, edit model: Model, edit portal: Portal) -> Text {
+  if rng.below(8) == 0 {
+    (name, rule) = rule_choices[rng.below(rule_choices.size)]
+    if model.rules.get(name) == rule {
+      model.rules.swap_remove(name)
+    } else {
+      model.rules[name] = rule
+    }
+
+    portal.configure(model.rules.map((label, text) => "{label}: {text}").join("\n"))
+    return "RULES"
+  }
+
+  var says = List<Text>()
+  for _ in 0..rng.below(4) { says.push(statements[rng.below(statements.size)]) }
+
+  // Versions rise slowly, and some messages are delayed, so there are both ties and stale ones.
+  version = now / 8 + rng.below(3)
+  message = Message { agency: ["tax", "registry"][rng.below(2)], id: rng.below(4), version, says }
+  model.received.push(message)
+  verb = if says.is_empty() { "RETRACT" } else { "ASSERT" }
+  if says.size > 1 { says.insert(1, "BECAUSE") }
+  _ = portal.send(Word(message.agency), "{verb} {message.id} {version} {says.join(" ")}")
+  "{verb} {message.agency} {message.id} {version}"
+}
+
+test "the portal agrees with the model after every step" (seed: u64) {
+  set_time_limit(120s)
+  var rng = random.new(seed), model = Model {}, portal = Portal {}, cursor = 0, collected = ""
+  for now in 0..60 {
+    before = model.reasons()
+    cause = take_step(edit rng, now, edit model, edit portal)
+    after = model.reasons()
+    check_queries(edit portal, after)
+
+    page = portal.send("peer", "COLLECT {cursor}")
+    cursor = check_events(page, cursor, cause, before, after)
+    collected.add(page.trim_suffix("OK done {cursor}"))
+  }
+
+  // A peer that collects late is told just the same.
+  expect portal.send("peer", "COLLECT 0") == "{collected}OK done {cursor}"
+}
