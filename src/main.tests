@@ -1,6 +1,6 @@
 // These tests run the real main on a simulated network, disk and clock.
 import tasks
-import server/scenarios { power_loss, start, write_bytes }
+import server/scenarios { power_loss, set_disk_fault, start, write_bytes }
 
 with scenarios
 
@@ -24,6 +24,16 @@ fn send(peer: Str, request: Str) -> Text {
   reply = write_bytes(connection, "AUTH {token_of(peer)}\n{request}\n", 10s).bytes().utf8_lossy()
   scenarios.close(connection)
   reply.trim_prefix("OK {peer}\n").trim_end()
+}
+
+// Lists all of the gains and losses for a predicate.
+fn headlines(predicate: Str) -> Text {
+  reply = send("energy", "COLLECT 0 {predicate}")
+  expect reply.contains("OK done")
+  reply.lines()
+    .filter(line => line.cut(' ').0 is "GAINED" | "LOST")
+    .map(line => line.cut_last(' ').0)
+    .join(", ")
 }
 
 test "nothing runs until a peer has signed in" {
@@ -90,5 +100,63 @@ test "the configured rules are applied" {
       FACT lives_in(h17,north) registry r1 1
       OK stands
       """
+  })
+}
+
+test "when an assertion races its retraction and an echo, nothing is left standing" {
+  with_server(() => {
+    simulate(only: [], () => {
+      _ = tasks.all(
+        () => send("registry", "ASSERT r1 1 lives_in(h17,north)"),
+        () => send("registry", "RETRACT r1 2"),
+        () => send("tax", "ASSERT t1 1 lives_in(h17,north) BECAUSE discount(h17)"),
+      )
+    })
+
+    expect send("energy", "WHY discount(h17)") == "OK unsupported"
+    expect headlines("discount") is "" | "GAINED discount(h17), LOST discount(h17)"
+  })
+}
+
+test "when two agencies retract their lines at once, the conclusion is lost once" {
+  with_server(() => {
+    agencies = ["registry", "tax"]
+    for peer in agencies {
+      expect send(peer, "ASSERT 1 1 lives_in(h17,north)") == "OK applied"
+    }
+
+    replies = simulate(only: [], () => tasks.map(agencies, peer => send(peer, "RETRACT 1 1")))
+    expect replies == ["OK applied", "OK applied"]
+    expect headlines("discount") == "GAINED discount(h17), LOST discount(h17)"
+  })
+}
+
+// This runs many times, each with a different crash, power failure or disk fault.
+test "whatever fails, a correction happens whole or not at all, and a confirmed one is kept" {
+  with_server(() => {
+    expect send("registry", "ASSERT r1 1 lives_in(h17,north)") == "OK applied"
+    first = send("energy", "COLLECT 0")
+    correction = "ASSERT r1 2 lives_in(h18,north)"
+    reply = simulate(() => send("registry", correction))
+
+    was_saved = send("energy", "WHY discount(h17)") == "OK unsupported"
+    expect was_saved or (reply != "OK applied" and send("energy", "COLLECT 0") == first)
+
+    // It's always safe to send it again.
+    expect send("registry", correction) == if was_saved { "OK repeated" } else { "OK applied" }
+    power_loss()
+    start([])
+    expect headlines("discount") == "GAINED discount(h17), LOST discount(h17), GAINED discount(h18)"
+  })
+}
+
+test "a write that can't be saved isn't seen by any peer" {
+  with_server(() => {
+    set_disk_fault(:full)
+    expect send("registry", "ASSERT r1 1 lives_in(h17,north)") == "ERR down"
+    expect send("energy", "COLLECT 0") == "OK done 0"
+
+    set_disk_fault(:ok)
+    expect send("registry", "ASSERT r1 1 lives_in(h17,north)") == "OK applied"
   })
 }

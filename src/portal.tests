@@ -1,4 +1,5 @@
 // A portal with no network or disk, for the other tests.
+import server/saved_state
 import ./protocol
 import ./queries { PageLimits }
 import ./revise { Quotas }
@@ -26,13 +27,27 @@ pub fn Portal.send(edit self, peer: Word, request: Str) -> Text {
     }
   }
 
-  @state = draft
+  @commit(draft)
   reply
 }
 
 // Changes the rules, as a restart with this file does.
 pub fn Portal.configure(edit self, file: Str) {
-  revise.configure(edit @state, rule.parse_file(file), @quotas)
+  var draft = copy @state
+  revise.configure(edit draft, rule.parse_file(file), @quotas)
+  @commit(draft)
+}
+
+fn Portal.commit(edit self, take draft: State) {
+  expect is_allowed(@state, draft)
+  @state = draft
+}
+
+// Returns whether the store's rules allow this change.
+pub fn is_allowed(before: State, after: State) -> Bool {
+  var tx = saved_state.fake_tx("", Moment.epoch())
+  saved_state.run_rules(before, after, edit tx)
+  tx.broken_rule is none
 }
 
 // Sends requests that all have to be applied.

@@ -1,7 +1,7 @@
 // The saved data.
 import server/saved_state
 import server/store
-import ./assertion { Key, Revision }
+import ./assertion { Assertion, Key, Revision }
 import ./history { Cause, Difference, History }
 import ./line { Line }
 import ./rule { Rule }
@@ -66,6 +66,44 @@ pub State is saved_state.Stored {
 
     kept_retractions = tx.keeps_rule("only a higher version undoes a retraction", retractions_hold)
     proved require kept_retractions
+
+    is_grounded = after.standing.all_changes(before.standing, (statement, _, _) => {
+      after.rests_on_lower(statement)
+        and after.standing
+          .all_with_key(it => it.premise, statement)
+          .keys()
+          .all(dependent => after.rests_on_lower(dependent))
+    })
+
+    tx.guard_rule("what stands rests only on what stands, and not in a circle", is_grounded)
+
+    is_current = after.standing.all_changes(
+      before.standing,
+      (statement, _, _) => after.has_current_source(statement),
+    )
+      and after.revisions.all_old_rows(before.revisions, was => {
+        ended = was.assertion else return true
+        after.has_current_source(ended.statement)
+      })
+
+    tx.guard_rule("nothing stands by an assertion that has ended", is_current)
+  }
+}
+
+// Both of these are true of a statement that doesn't stand.
+fn State.rests_on_lower(self, statement: Statement) -> Bool {
+  row = @standing.get(statement) else return true
+  row.line.premises.all(
+    premise => @standing.get(premise) is some(below) and below.depth < row.depth
+  )
+}
+
+fn State.has_current_source(self, statement: Statement) -> Bool {
+  found = @line_of(statement) else return true
+  match found.source {
+    :asserted(key, version) => @revisions.get(key)
+      == Revision { version, assertion: Assertion { statement, premises: found.premises } }
+    :derived(name) => @rulebook.has(name)
   }
 }
 
