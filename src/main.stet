@@ -25,6 +25,10 @@ data Options is cli.Cli {
   data: cli.File?,      // the folder that holds the saved data (data by default)
 }
 
+// A retraction and all that it withdraws are one change, which mustn't be refused for its size. The
+// quota on what may stand bounds it instead.
+const store_options: saved_state.Options = saved_state.Options { max_change_bytes: system.no_limit }
+
 fn read_peers() -> config.Tokens {
   tokens = config.tokens_from_env("PEERS")
   for name in tokens.names() {
@@ -69,7 +73,7 @@ fn main() {
   tokens = read_peers()
   rulebook = read_rules(options.rules.path())
   data: Path = options.data?.path() else "data"
-  with saved_state.Store = saved_state_disk.open_in(database, data, saved_state.Options {}) {
+  with saved_state.Store = saved_state_disk.open_in(database, data, store_options) {
     database.upkeep().run(() => {
       apply_rules(rulebook)
       serve(options.listen, tokens)

@@ -1,0 +1,135 @@
+#!/usr/bin/env python3
+"""Runs the built portal with long chains, wide rules, the longest lines and many peers.
+
+The test runner sets PROGRAM and PORT. The one argument is how many statements each case makes.
+"""
+import os
+import socket
+import subprocess
+import sys
+import time
+from concurrent.futures import ThreadPoolExecutor
+
+SIZE = int(sys.argv[1]) if len(sys.argv) > 1 else 20_000
+PORT = int(os.environ["PORT"])
+PEERS = ",".join(f"{name}:the-load-test-token-of-{name}" for name in ["tax", "registry"])
+RULES = """
+heating: discount(?home) IF lives_in(?home,?district) cold(?district)
+inhabited: inhabited(?district) IF lives_in(?home,?district)
+"""
+
+
+def launch(rules):
+    with open("rules.txt", "w") as file:
+        file.write(rules)
+    command = [os.environ["PROGRAM"], "--listen", f"127.0.0.1:{PORT}", "--rules", "rules.txt"]
+    return subprocess.Popen(command, env={**os.environ, "PEERS": PEERS}, stdout=subprocess.PIPE)
+
+
+def start(rules):
+    global server
+    server = launch(rules)
+    assert server.stdout.readline().startswith(b"listening")
+
+
+class Peer:
+    def __init__(self, name="registry"):
+        self.socket = socket.create_connection(("127.0.0.1", PORT), timeout=600)
+        self.replies = self.socket.makefile()
+        assert self.ask(f"AUTH the-load-test-token-of-{name}") == [f"OK {name}"]
+
+    def ask(self, request):
+        self.socket.sendall(f"{request}\n".encode())
+        lines = []
+        while not lines or not lines[-1].startswith(("OK", "ERR")):
+            line = self.replies.readline()
+            assert line, f"no reply to {request[:80]}"
+            lines.append(line.rstrip("\n"))
+        return lines
+
+    def apply(self, request):
+        reply = self.ask(request)
+        assert reply == ["OK applied"], (request[:80], reply)
+
+    def count_events(self, predicate):
+        """Returns the numbers of gains and of losses."""
+        gained = lost = 0
+        state, cursor = "more", 0
+        while state == "more":
+            lines = self.ask(f"COLLECT {cursor} {predicate}")
+            gained += sum(line.startswith("GAINED") for line in lines)
+            lost += sum(line.startswith("LOST") for line in lines)
+            _, state, cursor = lines[-1].split()
+        return gained, lost
+
+
+def apply_from_many(name, requests, peers=64):
+    def work(first):
+        peer = Peer(name)
+        for request in requests[first::peers]:
+            peer.apply(request)
+
+    with ThreadPoolExecutor(peers) as pool:
+        list(pool.map(work, range(peers)))
+
+
+def timed(what, work):
+    began = time.monotonic()
+    result = work()
+    print(f"{what}: {time.monotonic() - began:.2f} s", flush=True)
+    return result
+
+
+def check_a_circle():
+    links = [f"ASSERT c{i} 1 link({(i + 1) % SIZE}) BECAUSE link({i})" for i in range(SIZE)]
+    timed("assert a circle", lambda: apply_from_many("tax", links))
+    peer = Peer()
+    timed("ground it", lambda: peer.apply("ASSERT ground 1 link(0)"))
+    assert len(timed("explain its end", lambda: peer.ask(f"WHY link({SIZE - 1})"))) == SIZE + 1
+    support = timed("find its echo", lambda: peer.ask("SUPPORT link(0)"))
+    assert [line.split()[0] for line in support] == ["INDEPENDENT", "ECHO", "OK"]
+    timed("ground it elsewhere", lambda: peer.apply(f"ASSERT ground 2 link({SIZE // 2})"))
+    timed("withdraw it", lambda: peer.apply("RETRACT ground 2"))
+    assert peer.ask(f"WHY link({SIZE - 1})") == ["OK unsupported"]
+    assert timed("collect a page", lambda: peer.ask("COLLECT 0"))[-1].startswith("OK more")
+
+
+def check_a_district():
+    homes = SIZE // 2 - 1
+    residents = [f"ASSERT h{i} 1 lives_in(h{i},north)" for i in range(homes)]
+    timed("assert a district", lambda: apply_from_many("registry", residents))
+    timed("give it a discount", lambda: Peer().apply("ASSERT weather 1 cold(north)"))
+    support = timed("list its support", lambda: Peer().ask(f"SUPPORT inhabited(north) {homes - 1}"))
+    assert support[-1] == f"OK done {homes}"
+
+    server.kill()
+    server.wait()
+    timed("restart without the rule", lambda: start(RULES.replace("heating:", "#")))
+    server.terminate()
+    assert server.wait() == 0
+    timed("restart with it", lambda: start(RULES))
+
+    peer = Peer()
+    timed("take the discount away", lambda: peer.apply("RETRACT weather 1"))
+    assert timed("collect it all", lambda: peer.count_events("discount")) == (2 * homes, 2 * homes)
+
+
+def check_the_longest_line():
+    longest = [f"{i:p>64}({','.join(['a' * 64] * 8)})" for i in range(17)]
+    peer = Peer()
+    peer.apply(f"ASSERT {'i' * 64} {2**63 - 1} {longest[0]} BECAUSE {' '.join(longest[1:])}")
+    for i in range(1, 17):
+        peer.apply(f"ASSERT longest{i} 1 {longest[i]}")
+    assert len(peer.ask(f"WHY {longest[0]}")) == 18
+    assert peer.count_events("p" * 63 + "0") == (1, 0)
+    peer.apply(f"RETRACT {'i' * 64} {2**63 - 1}")
+
+
+assert launch("unsafe: b(?x) IF a(1)").wait(timeout=60) == 2
+try:
+    start(RULES)
+    check_the_longest_line()
+    check_a_circle()
+    check_a_district()
+finally:
+    server.kill()
