@@ -47,6 +47,14 @@ pub fn explain(statement: Statement, line_of: fn(Statement) -> Line) -> List<Lin
   lines
 }
 
+// Estimates the bytes of working memory that it takes to withdraw a statement that stands by this
+// line, or to give it another. slow/full.py tries the estimate.
+pub fn Line.weight(self) -> Int {
+  // The statement is repeated in a few rows, and in an index for each argument and each premise.
+  copies = 3 + (@statement.count(",") + 1) + @premises.size
+  2_500 + 6 * copies * @statement.size + @premises.sum(premise => 500 + 10 * premise.size)
+}
+
 // Returns the line as it's written in a reply.
 pub fn Line.written(self) -> Text {
   because = @premises.join(" ")

@@ -5,6 +5,7 @@
 import cli
 import io
 import net
+import runtime
 import system
 import tasks
 import server/config
@@ -13,7 +14,7 @@ import server/rules
 import server/saved_state
 import server/saved_state_disk
 import ./refusal { Refusal }
-import ./revise
+import ./revise { Quotas }
 import ./rule { Rule }
 import ./state { database }
 import ./statement { Word }
@@ -45,21 +46,21 @@ fn read_rules(file: Path) -> Map<Word, Rule> {
   rule.parse_file(text) catch e { fail config.exit_error(2, "--rules: {e}") }
 }
 
-fn apply_rules(rulebook: Map<Word, Rule>) {
+fn apply_rules(rulebook: Map<Word, Rule>, quotas: Quotas) {
   database.change(rules.no_caller(), (state, _) => {
-    revise.configure(edit state, rulebook, revise.Quotas {})
+    revise.configure(edit state, rulebook, quotas)
   }) catch Refusal(_) {
     fail config.exit_error(2, "--rules: these rules would make too many statements stand")
   }
 }
 
-fn serve(address: net.Address, tokens: config.Tokens) {
+fn serve(address: net.Address, tokens: config.Tokens, quotas: Quotas) {
   has_listened = listener.serve(
     address.host,
     address.port,
     talk.options,
     port => Console.line("listening on {address.line_with_port(port)}"),
-    connection => talk.handle_connection(edit connection, tokens),
+    connection => talk.handle_connection(edit connection, tokens, quotas),
     talk.send_goodbye,
   )
   if not has_listened { tasks.quit(1) }
@@ -72,11 +73,12 @@ fn main() {
   options = cli.read<Options>("portal")
   tokens = read_peers()
   rulebook = read_rules(options.rules.path())
+  quotas = Quotas.for_memory(runtime.read(:memory_limit))
   data: Path = options.data?.path() else "data"
   with saved_state.Store = saved_state_disk.open_in(database, data, store_options) {
     database.upkeep().run(() => {
-      apply_rules(rulebook)
-      serve(options.listen, tokens)
+      apply_rules(rulebook, quotas)
+      serve(options.listen, tokens, quotas)
     })
   }
 }

@@ -8,7 +8,21 @@ import ./state { State }
 import ./statement { Statement, Word }
 import ./support { Newcomers }
 
-pub data Quotas { ids_per_agency: Size = 1_000_000, standing: Size = 1_000_000 }
+// This is about a million short statements, which take some 20 seconds to withdraw at once.
+const max_standing_weight = 3 << 30
+
+pub data Quotas {
+  ids_per_agency: Size = 1_000_000,
+  standing_weight: Int = max_standing_weight,
+  has_spare_memory: Bool = true,  // Without it, an agency can only retract ids that it has used.
+}
+
+// One retraction may withdraw everything that stands, and it mustn't run out of memory. So a fifth
+// of the memory is kept free for that, and all that stands has to weigh no more.
+pub fn Quotas.for_memory(limit: Int?) -> Quotas {
+  bytes = limit else return Quotas {}
+  Quotas { standing_weight: min(bytes / 5, max_standing_weight) }
+}
 
 pub fn submit(edit state: State, key: Key, revision: Revision, quotas: Quotas) -> Verdict {
   claim state.revisions.differs_only_at((old state).revisions, key)
@@ -21,6 +35,9 @@ pub fn submit(edit state: State, key: Key, revision: Revision, quotas: Quotas) -
   if known is none and state.revisions.count_under(agency) >= quotas.ids_per_agency {
     fail Refusal.full
   }
+
+  adds_data = known is none or revision.assertion is not none
+  if adds_data and not quotas.has_spare_memory { fail Refusal.full }
 
   before = copy state
   state.revisions.put(key, revision)
@@ -68,7 +85,7 @@ pub fn configure(edit state: State, rules: Map<Word, Rule>, quotas: Quotas) {
   state.record_since(before, :rules)
 }
 
-fn room_left(state: State, quotas: Quotas) -> Int { quotas.standing - state.standing.size() }
+fn room_left(state: State, quotas: Quotas) -> Int { quotas.standing_weight - state.standing_weight }
 
 // These statements have lost the lines that they stood by. Each of them, and each that depends on
 // one, either gets a line that's still grounded or is withdrawn.

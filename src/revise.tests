@@ -1,5 +1,8 @@
 import ./portal { Portal }
 
+// Returns quotas that let this many short statements stand, but no more, if it's under seven.
+fn room_for(statements: Int) -> Quotas { Quotas { standing_weight: statements * 3_400 } }
+
 test "a statement stands only while all of its premises do, whichever arrives first" {
   var portal = Portal {}
   portal.apply("tax", ["ASSERT 1 1 c(x) BECAUSE a(x) b(x)", "ASSERT 2 1 a(x)"])
@@ -59,11 +62,30 @@ test "an agency that has used up its ids can still correct and retract" {
 }
 
 test "an assertion is refused whole if too much would stand" {
-  var portal = Portal { quotas: Quotas { standing: 2 } }
+  var portal = Portal { quotas: room_for(2) }
   portal.apply("tax", ["ASSERT 1 1 a(x)", "ASSERT 2 1 c(x) BECAUSE b(x)"])
   expect portal.send("tax", "ASSERT 3 1 b(x)") == "ERR full"
   portal.apply("tax", ["ASSERT 1 2 b(x)"])
   expect portal.standing() == "b(x) c(x)"
+}
+
+test "a retraction is applied even when too much stands, and frees its room" {
+  var portal = Portal {}
+  portal.apply("tax", ["ASSERT 1 1 a(x)", "ASSERT 2 1 b(x)", "ASSERT 3 1 a(x) BECAUSE b(x)"])
+  portal.quotas = room_for(0)
+  portal.apply("tax", ["RETRACT 1 1"])
+  expect portal.standing() == "a(x) b(x)"
+  portal.apply("tax", ["RETRACT 2 1"])
+  expect portal.state.standing_weight == 0
+}
+
+test "with no spare memory, only a retraction of a known id is applied" {
+  var portal = Portal {}
+  portal.apply("tax", ["ASSERT 1 1 a(x)"])
+  portal.quotas.has_spare_memory = false
+  expect portal.send("tax", each("ASSERT 1 2 a(y)", "ASSERT 2 1 a(y)", "RETRACT 2 1")) == "ERR full"
+  expect portal.send("tax", "ASSERT 1 1 a(x)") == "OK repeated"
+  portal.apply("tax", ["RETRACT 1 1"])
 }
 
 // ## Rules
@@ -108,7 +130,7 @@ test "a change of rules applies to what's already known" {
 }
 
 test "a rule's conclusions count toward what may stand" {
-  var portal = Portal { quotas: Quotas { standing: 6 } }
+  var portal = Portal { quotas: room_for(6) }
   portal.configure("r: pair(?x,?y) IF a(?x) a(?y)")
   portal.apply("tax", ["ASSERT 1 1 a(1)", "ASSERT 2 1 a(2)"])
   expect portal.send("tax", "ASSERT 3 1 a(3)") == "ERR full"

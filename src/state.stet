@@ -43,6 +43,10 @@ pub type State {
   pub readonly standing: store.Table<Statement, Standing, store.InMemory, StandingIndexes> =
     store.Table(),
 
+  // The total weight of the lines in `standing`. A release that changes Line.weight has to add it
+  // up again.
+  pub readonly standing_weight: Int = 0,
+
   // The rules that `standing` was derived by. They're saved so that a start can tell what changed.
   pub rulebook: store.Table<Word, Rule> = store.Table(),
   pub readonly history: History = History.new(),
@@ -120,10 +124,17 @@ pub fn State.stand_by(edit self, line: Line) {
   }
 
   row = Standing { line, depth }
-  if @standing.get(line.statement) != row { @standing.put(line.statement, row) }
+  was = @standing.get(line.statement)
+  if was == row { return }
+  @standing_weight += line.weight() - (was?.line.weight() else 0)
+  @standing.put(line.statement, row)
 }
 
-pub fn State.withdraw(edit self, statement: Statement) { @standing.remove(statement) }
+pub fn State.withdraw(edit self, statement: Statement) {
+  was = @line_of(statement) else panic("only what stands is withdrawn")
+  @standing_weight -= was.weight()
+  @standing.remove(statement)
+}
 
 // Adds to the history how what stands differs from `before`, a copy from the start of this change.
 // So a statement that was withdrawn and then derived again is neither lost nor gained.

@@ -36,7 +36,7 @@ pub fn visit_lines_for(state: State, statement: Statement, visit: fn(Line) -> Bo
 // ## Gaining support
 
 // A live line for each of some statements that don't stand yet. A rule can multiply statements, so
-// the search for them fails as soon as there are more than there's room for.
+// the search for them fails as soon as they weigh more than there's room for.
 pub type Newcomers { room: Int, pub readonly lines: Map<Statement, Line> = Map() }
 
 pub fn Newcomers.new(room: Int) -> Newcomers { Newcomers { room } }
@@ -78,8 +78,10 @@ pub fn Newcomers.add_conclusions(
 }
 
 fn Newcomers.add(edit self, found: Line) -> Bool {
-  if not @lines.has(found.statement) { @lines[found.statement] = found }
-  @lines.size <= @room
+  if @lines.has(found.statement) { return true }
+  @room -= found.weight()
+  @lines[found.statement] = found
+  @room >= 0
 }
 
 // ## Losing support

@@ -10,7 +10,7 @@ import ./assertion { Key, Revision }
 import ./protocol
 import ./queries
 import ./refusal { Refusal }
-import ./revise
+import ./revise { Quotas }
 import ./state { database }
 import ./statement { Word }
 
@@ -22,7 +22,11 @@ pub const options: listener.Options = listener.Options {
   memory_per_connection: 512 << 10,
 }
 
-pub fn handle_connection(edit connection: listener.Connection, tokens: config.Tokens) {
+pub fn handle_connection(
+  edit connection: listener.Connection,
+  tokens: config.Tokens,
+  quotas: Quotas,
+) {
   connection.mark_idle()
   first_line = connection.read_line(protocol.max_line_size)
   peer = sign_in(connection.socket, first_line, tokens) catch _ {
@@ -33,7 +37,7 @@ pub fn handle_connection(edit connection: listener.Connection, tokens: config.To
   loop {
     connection.mark_idle()
     line = connection.read_line(protocol.max_line_size)
-    reply = respond(peer, line) catch e {
+    reply = respond(peer, line, quotas) catch e {
       match e {
         // The peer may be speaking another protocol, so its later lines mustn't run as commands.
         Refusal(:unknown) => return connection.send("ERR unknown\n")
@@ -64,9 +68,9 @@ fn sign_in(socket: net.Conn, line: [u8], tokens: config.Tokens) -> Word {
   Word.of(name) else panic("main has checked the peers' names")
 }
 
-fn respond(peer: Word, line: [u8]) -> Text {
+fn respond(peer: Word, line: [u8], quotas: Quotas) -> Text {
   match protocol.parse(line) {
-    :submit(id, revision) => submit((peer, id), revision)
+    :submit(id, revision) => submit((peer, id), revision, quotas)
     :query(query) => store.read_state(
       database.state(),
       state => queries.answer(state, query, queries.PageLimits {}),
@@ -74,14 +78,15 @@ fn respond(peer: Word, line: [u8]) -> Text {
   }
 }
 
-fn submit(key: Key, revision: Revision) -> Text {
+fn submit(key: Key, revision: Revision, quotas: Quotas) -> Text {
+  has_spare_memory = config.has_memory_for_growth(quotas.standing_weight)
   verdict = database.change(rules.no_caller(), (state, tx) => {
     // A full store mustn't keep a wrong conclusion standing.
     if revision.assertion is none and state.revisions.get(key)?.assertion is not none {
       tx.allow_when_full()
     }
 
-    revise.submit(edit state, key, revision, revise.Quotas {})
+    revise.submit(edit state, key, revision, Quotas { ..quotas, has_spare_memory })
   })
 
   if verdict is :conflicting { fail Refusal.conflict }

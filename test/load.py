@@ -32,6 +32,11 @@ def start(rules):
     assert server.stdout.readline().startswith(b"listening")
 
 
+def stop():
+    server.kill()
+    server.wait()
+
+
 class Peer:
     def __init__(self, name="registry"):
         self.socket = socket.create_connection(("127.0.0.1", PORT), timeout=600)
@@ -102,8 +107,7 @@ def check_a_district():
     support = timed("list its support", lambda: Peer().ask(f"SUPPORT inhabited(north) {homes - 1}"))
     assert support[-1] == f"OK done {homes}"
 
-    server.kill()
-    server.wait()
+    stop()
     timed("restart without the rule", lambda: start(RULES.replace("heating:", "#")))
     server.terminate()
     assert server.wait() == 0
@@ -125,11 +129,12 @@ def check_the_longest_line():
     peer.apply(f"RETRACT {'i' * 64} {2**63 - 1}")
 
 
-assert launch("unsafe: b(?x) IF a(1)").wait(timeout=60) == 2
-try:
-    start(RULES)
-    check_the_longest_line()
-    check_a_circle()
-    check_a_district()
-finally:
-    server.kill()
+if __name__ == "__main__":
+    assert launch("unsafe: b(?x) IF a(1)").wait(timeout=60) == 2
+    try:
+        start(RULES)
+        check_the_longest_line()
+        check_a_circle()
+        check_a_district()
+    finally:
+        stop()

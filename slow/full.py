@@ -1,0 +1,71 @@
+#!/usr/bin/env python3
+"""Fills a portal's memory, and then retracts the facts that everything rests on.
+
+Run it in an empty folder, with the built program's path in PROGRAM and a free port in PORT.
+"""
+import itertools
+import os
+import shutil
+import sys
+from concurrent.futures import ThreadPoolExecutor
+
+sys.path.append(os.path.join(os.path.dirname(__file__), "..", "test"))
+from load import Peer, start, stop, timed
+
+os.environ["STET_MEMORY"] = "400M"
+
+
+def send_until_refused(request_for, peers=32):
+    """Returns the number of requests that were applied, and the refusals."""
+
+    def work(first):
+        peer = Peer()
+        for count in itertools.count():
+            [reply] = peer.ask(request_for(count * peers + first))
+            if reply != "OK applied":
+                return count, reply
+
+    with ThreadPoolExecutor(peers) as pool:
+        results = list(pool.map(work, range(peers)))
+    return sum(count for count, _ in results), {reply for _, reply in results}
+
+
+def check(name, arguments, premise_count):
+    shutil.rmtree("data", ignore_errors=True)
+    start("")
+    try:
+        # Everything rests on these, and they have two sources in turn.
+        hubs = [f"hub{i}({arguments})" for i in range(premise_count)]
+        peer = Peer()
+        peer.apply("ASSERT first 1 root(1)")
+        last = "z" * 64
+        peer.apply(f"ASSERT {last} 1 other(1)")
+        peer.apply("ASSERT second 1 root(1) BECAUSE other(1)")
+        for i, hub in enumerate(hubs):
+            peer.apply(f"ASSERT hub{i} 1 {hub} BECAUSE root(1)")
+
+        because = " ".join(hubs)
+        count, refusals = send_until_refused(
+            lambda i: f"ASSERT {i:s>64} 1 s{i}({arguments}) BECAUSE {because}"
+        )
+        assert refusals == {"ERR full"}, refusals
+        filler = ",".join(["f" * 64] * 8)
+        _, refusals = send_until_refused(
+            lambda i: f"ASSERT w{i} 1 w{i}({filler}) BECAUSE missing({filler})"
+        )
+        assert refusals == {"ERR full"}, refusals
+
+        peer = Peer()
+        timed(f"{count} {name} statements, moved", lambda: peer.apply("RETRACT first 1"))
+        assert peer.ask(f"WHY s0({arguments})")[-1] == "OK stands"
+        timed(f"{count} {name} statements, withdrawn", lambda: peer.apply(f"RETRACT {last} 1"))
+        assert peer.ask(f"WHY s0({arguments})") == ["OK unsupported"]
+    finally:
+        stop()
+
+
+check("short", "1", 1)
+check("many-valued", ",".join("12345678"), 1)
+check("many-sided", ",".join("12345678"), 16)
+check("long", ",".join(["a" * 64] * 8), 1)
+check("long and many-sided", ",".join(["a" * 64] * 8), 16)
