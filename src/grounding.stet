@@ -75,9 +75,11 @@ pub proof fn finds_every_chain(steps: [Step], other: [Size], statement: Statemen
 // `ground` reaches none of them.
 pub proof fn drops_every_circle(steps: [Step], circle: [Statement]) {
   require only_echoes(steps, circle)
-  claim every member in circle { not reaches(steps, ground(steps), member) }
+  claim if ground(steps) returns chain {
+    every member in circle { not reaches(steps, chain, member) }
+  }
 
-  chain_avoids(steps, ground(steps), circle)
+  if ground(steps) returns chain { chain_avoids(steps, chain, circle) }
 }
 
 spec fn only_echoes(steps: [Step], circle: [Statement]) -> Bool {

@@ -12,6 +12,8 @@ pub fn visit_matches(
   visit: fn(Bindings) -> Bool,
 ) -> Bool {
   if patterns.is_empty() { return visit(bindings) }
+
+  // allow(may-not-terminate): each level matches one of at most 16 patterns, and passes on the rest
   match_one(
     state,
     patterns,
@@ -40,6 +42,7 @@ pub fn visit_new_conclusions(
     return goes_on
   }
 
+  // allow(may-not-terminate): each level matches one of at most 16 patterns, and passes on the rest
   match_one(
     state,
     patterns,

@@ -25,7 +25,16 @@ pub fn Quotas.for_memory(limit: Int?) -> Quotas {
 }
 
 pub fn submit(edit state: State, key: Key, revision: Revision, quotas: Quotas) -> Verdict {
+  // No other assertion is touched, so nor is another agency's.
   claim state.revisions.differs_only_at((old state).revisions, key)
+
+  spec previous = (old state).revisions.row(key)
+  claim if succeeds { result == assertion.judge(previous, revision) }
+  claim if succeeds and result is :applied { state.revisions.row(key) == revision }
+  claim if succeeds and result is not :applied { identical(state, old state) }
+
+  // No quota keeps an agency from retracting what it has asserted.
+  claim if previous is not none and revision.assertion is none { succeeds }
 
   known = state.revisions.get(key)
   verdict = assertion.judge(known, revision)

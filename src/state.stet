@@ -81,15 +81,16 @@ pub State is saved_state.Stored {
 
     tx.guard_rule("what stands rests only on what stands, and not in a circle", is_grounded)
 
-    is_current = after.standing.all_changes(
+    new_lines_are_current = after.standing.all_changes(
       before.standing,
       (statement, _, _) => after.has_current_source(statement),
     )
-      and after.revisions.all_old_rows(before.revisions, was => {
-        ended = was.assertion else return true
-        after.has_current_source(ended.statement)
-      })
+    ended_lines_are_gone = after.revisions.all_old_rows(before.revisions, was => {
+      ended = was.assertion else return true
+      after.has_current_source(ended.statement)
+    })
 
+    is_current = new_lines_are_current and ended_lines_are_gone
     tx.guard_rule("nothing stands by an assertion that has ended", is_current)
   }
 }
