@@ -1,6 +1,6 @@
 // These tests run the real main on a simulated network, disk and clock.
 import tasks
-import server/scenarios { power_loss, set_disk_fault, start, write_bytes }
+import server/scenarios { power_loss, send_sigterm, set_disk_fault, start, wait, write_bytes }
 
 with scenarios
 
@@ -158,5 +158,31 @@ test "a write that can't be saved isn't seen by any peer" {
 
     set_disk_fault(:ok)
     expect send("registry", "ASSERT r1 1 lives_in(h17,north)") == "OK applied"
+  })
+}
+
+// The library only throttles public addresses, and a scene's clients are local.
+test "wrong guesses don't lock out a real token" {
+  with_server(() => {
+    replies = tasks.map_index(100, i => write_bytes("{i}", "AUTH {i}\n", 10s).bytes().utf8_lossy())
+    expect Set.of(replies).keys().sorted() == ["ERR denied\n"]
+    expect send("tax", "COLLECT 0") == "OK done 0"
+  })
+}
+
+test "a shutdown waits for a write that has begun" {
+  with_server(() => {
+    set_disk_fault(:slow(1s))
+    (reply, _) = tasks.all(
+      () => {
+        _ = write_bytes("tax", "AUTH {token_of("tax")}\n", 10s)
+        write_bytes("tax", "ASSERT t1 1 a(x)\n", 10s)
+      },
+      () => {
+        wait(500ms)
+        send_sigterm()
+      },
+    )
+    expect reply.bytes() == "OK applied\n"
   })
 }

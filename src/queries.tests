@@ -37,6 +37,20 @@ test "each gain and loss is explained as things were then" {
     """
 }
 
+test "a loss shows the support that a premise had, and not what the same change gave it" {
+  var portal = Portal {}
+  portal.apply("tax", ["ASSERT 1 1 a(x)", "ASSERT 2 1 b(x) BECAUSE a(x)", "ASSERT 3 1 b(x)"])
+  portal.apply("tax", ["ASSERT 4 1 c(x) BECAUSE a(x) b(x)", "RETRACT 1 1"])
+  expect portal.send("energy", "COLLECT 3 c") == """
+    LOST c(x) 5
+    CAUSE 4 RETRACT tax 1 1
+    ASSERTED c(x) tax 4 1 BECAUSE a(x) b(x)
+    FACT a(x) tax 1 1
+    ASSERTED b(x) tax 2 1 BECAUSE a(x)
+    OK done 5
+    """
+}
+
 test "a conclusion that holds before and after a correction is neither lost nor gained" {
   var portal = Portal {}
   portal.configure("r: resident(?home) IF lives_in(?home,?district)")

@@ -2,6 +2,7 @@
 pub type Refusal =
   | unknown   // There's no such command.
   | denied    // The peer didn't begin by signing in with a valid token.
+  | busy      // The peer's address has sent too many wrong tokens lately.
   | bad       // An argument is missing, malformed or out of range.
   | conflict  // The agency has used this version of this id for a different assertion.
   | full      // It would go over a quota.

@@ -29,8 +29,8 @@ pub fn handle_connection(
 ) {
   connection.mark_idle()
   first_line = connection.read_line(protocol.max_line_size)
-  peer = sign_in(connection.socket, first_line, tokens) catch _ {
-    return connection.send("ERR denied\n")
+  peer = sign_in(connection.socket, first_line, tokens) catch refusal {
+    return connection.send("ERR {refusal.name}\n")
   }
 
   connection.send("OK {peer}\n")
@@ -63,9 +63,11 @@ pub fn send_goodbye(socket: net.Conn, reason: listener.EndReason) {
 
 // Returns the peer's name.
 fn sign_in(socket: net.Conn, line: [u8], tokens: config.Tokens) -> Word {
-  :valid(name) = auth_throttle.verify_token_text(socket, protocol.parse_sign_in(line), tokens)
-    else fail Refusal.denied
-  Word.of(name) else panic("main has checked the peers' names")
+  match auth_throttle.verify_token_text(socket, protocol.parse_sign_in(line), tokens) {
+    :valid(name) => Word.of(name) else panic("main has checked the peers' names")
+    :invalid => fail Refusal.denied
+    :try_later => fail Refusal.busy
+  }
 }
 
 fn respond(peer: Word, line: [u8], quotas: Quotas) -> Text {
