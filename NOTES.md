@@ -20,3 +20,23 @@
    happen.
 6. Every explanation leads back to original sources, and was true when the gain or loss happened.
 7. Whatever the portal has confirmed survives a crash, with all that follows from it.
+
+## Other rules
+- An assertion whose premises don't all stand is kept, and takes effect whenever they do.
+- The order of an assertion's premises doesn't matter, and nor do repeats. Letter case does.
+- Statements don't contradict each other. If two agencies put a household in different districts,
+  both stand until one is retracted.
+- Every statement that stands is a conclusion that peers can collect, including an original fact.
+- A statement that holds both before and after a change is neither lost nor gained, even if its
+  support is different.
+- A change's losses are listed before its gains. A page may end partway through a change, so a
+  peer's copy is only sure to be consistent after `OK done`.
+- A page ends after 1,000 events or lines, or once it has 256 KB. An explanation is never cut.
+- A cursor belongs with its predicates. A peer that adds a predicate collects that one from 0.
+- SUPPORT's pages are counted afresh each time, so a change between two may shift them.
+- A retracted id still counts toward the agency's quota.
+- A correction that's refused with `ERR full` leaves the old assertion in place. It can still be
+  retracted.
+- Removing a peer's token doesn't retract its assertions.
+- The portal doesn't start if its rules have a mistake, or would make too many statements stand.
+- A connection is closed after five minutes of silence.
