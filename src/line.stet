@@ -1,6 +1,6 @@
 // A line of support is one reason for a statement to stand.
 import ./assertion { Key, Revision, Version }
-import ./rule { Bindings, Rule }
+import ./rule { Bindings, Pattern, Rule }
 import ./statement { Premises, Statement, Word }
 
 pub type Source = asserted(key: Key, version: Version) | derived(rule: Word)
@@ -30,6 +30,32 @@ pub fn of_rule(name: Word, applied: Rule, bindings: Bindings) -> Line {
     premises: Premises(premises),
     source: :derived(name),
   }
+}
+
+// Returns whether some values of the rule's variables would make it this line.
+pub fn Line.follows(self, applied: Rule) -> Bool {
+  bindings = applied.conclusion.bind(@statement, Map()) else return false
+  yield_premises(applied.premises, bindings, @premises, 0)
+}
+
+// Returns whether the patterns can become the premises from `next` on, in order. A line lists a
+// premise only once, so a pattern may also repeat an earlier one.
+fn yield_premises(
+  patterns: [Pattern],
+  bindings: Bindings,
+  premises: [Statement],
+  next: Size,
+) -> Bool {
+  if patterns.size < premises.size - next { return false }
+  pattern = patterns.first() else return true
+  for at in reverse 0..min(next + 1, premises.size) {
+    extended = pattern.bind(premises[at], bindings) else continue
+
+    // allow(may-not-terminate): each level matches one of at most 16 patterns, and passes on the rest
+    if yield_premises(patterns[1..], extended, premises, max(next, at + 1)) { return true }
+  }
+
+  false
 }
 
 // Returns the statement's line, and then one for everything that it rests on, down to the original

@@ -90,8 +90,12 @@ pub State is saved_state.Stored {
       after.has_current_source(ended.statement)
     })
 
-    is_current = new_lines_are_current and ended_lines_are_gone
-    tx.guard_rule("nothing stands by an assertion that has ended", is_current)
+    // No index leads from a rule to its lines, but rules only change at startup.
+    ended_rules_are_unused = after.rulebook.all_old_rows(before.rulebook, _ => false)
+      or after.standing.all().all(row => after.has_current_source(row.key()))
+
+    is_current = new_lines_are_current and ended_lines_are_gone and ended_rules_are_unused
+    tx.guard_rule("what stands does so by an assertion or a rule as it reads now", is_current)
   }
 }
 
@@ -108,7 +112,7 @@ fn State.has_current_source(self, statement: Statement) -> Bool {
   match found.source {
     :asserted(key, version) => @revisions.get(key)
       == Revision { version, assertion: Assertion { statement, premises: found.premises } }
-    :derived(name) => @rulebook.has(name)
+    :derived(name) => @rulebook.get(name) is some(applied) and found.follows(applied)
   }
 }
 
