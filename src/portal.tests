@@ -40,6 +40,7 @@ pub fn Portal.configure(edit self, file: Str) {
 
 fn Portal.commit(edit self, take draft: State) {
   expect is_allowed(@state, draft)
+  expect draft.standing_weight == draft.standing.all().values().sum(row => row.line.weight())
   @state = draft
 }
 

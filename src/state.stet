@@ -96,8 +96,14 @@ pub State is saved_state.Stored {
 
     is_current = new_lines_are_current and ended_lines_are_gone and ended_rules_are_unused
     tx.guard_rule("what stands does so by an assertion or a rule as it reads now", is_current)
+
+    weight_adds_up = after.standing.total_change(before.standing, weight_of)
+      == i128(after.standing_weight) - i128(before.standing_weight)
+    tx.guard_rule("the weight is the sum of what stands", weight_adds_up)
   }
 }
+
+fn weight_of(row: Standing) -> Int { row.line.weight() }
 
 // Both of these are true of a statement that doesn't stand.
 fn State.rests_on_lower(self, statement: Statement) -> Bool {

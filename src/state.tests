@@ -69,3 +69,9 @@ test "a derived line can't outlive its rule, or the wording that it had" {
   expect not allows(state => state.rulebook.put("r", rules["stricter"]))
   expect not allows(state => state.rulebook.remove("r"))
 }
+
+test "the weight has to move with what stands" {
+  expect allows(state => state.withdraw("both(x)"))
+  expect not allows(state => state.standing.remove("both(x)"))
+  expect not allows(state => state.standing_weight -= 1)
+}
