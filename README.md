@@ -81,9 +81,10 @@ An agency may use a million ids. About 800,000 short statements may stand, or 50
 memory (`STET_MEMORY`) if that's fewer. A change and all that follows from it are saved as one, and
 other writes wait meanwhile, which is 16 seconds to withdraw 800,000 statements.
 
-A fifth of the memory is kept free so that any retraction fits. That's an estimate, and rules that
-give each conclusion very many lines can exceed it. The connection is then reset with nothing
-changed, and the portal needs more memory.
+A fifth of the memory is kept free so that any retraction fits, and 1 to 20 KB more for each premise
+of an assertion, depending on its length. That's an estimate, and rules that give each conclusion
+very many lines, or far longer ones than it stands by, can exceed it. The connection is then reset
+with nothing changed, and the portal needs more memory.
 
 ## How sure it is
 
@@ -103,4 +104,4 @@ premises stand, those lines form no circle, and none is an assertion that has en
 **Only tested:** that everything with support does stand, matching rules, events, explanations and
 the protocol. They're compared with a slow model, over random messages and changes of rules.
 Simulations cover races, crashes, power failures and disk faults. test/load.py runs the built portal
-at size, and slow/full.py with its memory full.
+at size, and test/full.py with its memory full.

@@ -74,11 +74,16 @@ pub fn explain(statement: Statement, line_of: fn(Statement) -> Line) -> List<Lin
 }
 
 // Estimates the bytes of working memory that it takes to withdraw a statement that stands by this
-// line, or to give it another. slow/full.py tries the estimate.
+// line, or to give it another. test/full.py tries the estimate.
 pub fn Line.weight(self) -> Int {
-  // The statement is repeated in a few rows, and in an index for each argument and each premise.
-  copies = 3 + (@statement.count(",") + 1) + @premises.size
-  2_500 + 6 * copies * @statement.size + @premises.sum(premise => 500 + 10 * premise.size)
+  // The statement is repeated in a few rows, and in an index for each argument.
+  copies = 3 + (@statement.count(",") + 1)
+  2_500 + 6 * copies * @statement.size + premise_weight(@statement, @premises)
+}
+
+// Returns how much more a line with these premises weighs than an original fact.
+pub fn premise_weight(statement: Statement, premises: Premises) -> Size {
+  premises.sum(premise => 500 + 10 * premise.size + 6 * statement.size)
 }
 
 // Returns the line as it's written in a reply.

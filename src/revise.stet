@@ -24,6 +24,11 @@ pub fn Quotas.for_memory(limit: Int?) -> Quotas {
   Quotas { standing_weight: min(bytes / 5, max_standing_weight) }
 }
 
+// Returns the bytes that have to stay free for any retraction to fit. One may try every other
+// assertion of the statements that it puts in doubt, and move them to lines that weigh far more.
+// Saving a new line takes about twice its weight.
+pub fn Quotas.reserve(self, state: State) -> Int { @standing_weight + 2 * state.premise_weight() }
+
 pub fn submit(edit state: State, key: Key, revision: Revision, quotas: Quotas) -> Verdict {
   // No other assertion is touched, so nor is another agency's.
   claim state.revisions.differs_only_at((old state).revisions, key)

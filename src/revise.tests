@@ -88,6 +88,22 @@ test "with no spare memory, only a retraction of a known id is applied" {
   portal.apply("tax", ["RETRACT 1 1"])
 }
 
+test "the reserve has room for the lines that a retraction moves statements to" {
+  var portal = Portal { quotas: room_for(3) }
+  portal.apply("tax", ["ASSERT 1 1 a(x)", "ASSERT 2 1 b(x)", "ASSERT 3 1 c(x)"])
+  expect portal.quotas.reserve(portal.state) == portal.quotas.standing_weight
+
+  portal.apply("registry", ["ASSERT 1 1 a(x) BECAUSE b(x) c(x)"])
+  expect portal.quotas.reserve(portal.state) == portal.quotas.standing_weight + 2 * 1_128
+
+  before = portal.state.standing_weight
+  portal.apply("tax", ["RETRACT 1 1"])
+  expect portal.state.standing_weight == before + 1_128
+
+  portal.apply("registry", ["RETRACT 1 1"])
+  expect portal.quotas.reserve(portal.state) == portal.quotas.standing_weight
+}
+
 // ## Rules
 
 const heating = "heating: discount(?home) IF lives_in(?home,?district) cold(?district)"

@@ -7,13 +7,20 @@ import ./line { Line }
 import ./rule { Rule }
 import ./statement { Statement, Word }
 
-pub data RevisionIndexes { statement: store.Index<Statement>, premise: store.Index<Statement> }
+pub data RevisionIndexes {
+  statement: store.Index<Statement>,
+  premise: store.Index<Statement>,
+  premise_weight: store.Index<Int>,  // It only keeps a total, under the key 0.
+}
 
 pub RevisionIndexes is store.Indexes<Key, Revision> {
   fn add_keys(edit self, _key: Key, revision: Revision) {
     asserted = revision.assertion else return
     @statement.add(asserted.statement)
+    if asserted.premises.is_empty() { return }
     for premise in asserted.premises { @premise.add(premise) }
+
+    @premise_weight.add_amount(0, line.premise_weight(asserted.statement, asserted.premises))
   }
 }
 
@@ -121,6 +128,9 @@ fn State.has_current_source(self, statement: Statement) -> Bool {
     :derived(name) => @rulebook.get(name) is some(applied) and found.follows(applied)
   }
 }
+
+// Returns the weight of the premises of all current assertions, whether or not they stand.
+pub fn State.premise_weight(self) -> Size { @revisions.sum_by(it => it.premise_weight, 0) }
 
 pub fn State.stands(self, statement: Statement) -> Bool { @standing.has(statement) }
 

@@ -81,7 +81,7 @@ fn respond(peer: Word, line: [u8], quotas: Quotas) -> Text {
 }
 
 fn submit(key: Key, revision: Revision, quotas: Quotas) -> Text {
-  has_spare_memory = config.has_memory_for_growth(quotas.standing_weight)
+  has_spare_memory = config.has_memory_for_growth(quotas.reserve(database.state().value))
   verdict = database.change(rules.no_caller(), (state, tx) => {
     // A full store mustn't keep a wrong conclusion standing.
     if revision.assertion is none and state.revisions.get(key)?.assertion is not none {

@@ -1,16 +1,14 @@
 #!/usr/bin/env python3
 """Fills a portal's memory, and then retracts the facts that everything rests on.
 
-Run it in an empty folder, with the built program's path in PROGRAM and a free port in PORT.
+The test runner sets PROGRAM and PORT.
 """
 import itertools
 import os
 import shutil
-import sys
 from concurrent.futures import ThreadPoolExecutor
 
-sys.path.append(os.path.join(os.path.dirname(__file__), "..", "test"))
-from load import Peer, start, stop, timed
+from load import Peer, apply_from_many, start, stop, timed
 
 os.environ["STET_MEMORY"] = "400M"
 
@@ -64,8 +62,40 @@ def check(name, arguments, premise_count):
         stop()
 
 
+def check_spare_lines(name, arguments, count):
+    """Each statement stands by a light line, and has heavy ones that a retraction has to try."""
+    shutil.rmtree("data", ignore_errors=True)
+    start("")
+    try:
+        hubs = [f"hub{i}({arguments})" for i in range(16)]
+        peer = Peer()
+        peer.apply("ASSERT first 1 root(1)")
+        peer.apply("ASSERT second 1 other(1)")
+        for i, hub in enumerate(hubs):
+            peer.apply(f"ASSERT hub{i} 1 {hub} BECAUSE other(1)")
+
+        light = [f"ASSERT light{i} 1 s{i}(1) BECAUSE root(1)" for i in range(count)]
+        apply_from_many("registry", light)
+        because = " ".join(hubs)
+        spares, refusals = send_until_refused(
+            lambda i: f"ASSERT heavy{i} 1 s{i % count}(1) BECAUSE {because}"
+        )
+        assert refusals == {"ERR full"}, refusals
+
+        peer = Peer()
+        timed(f"{spares} {name} spare lines, taken", lambda: peer.apply("RETRACT first 1"))
+        assert peer.ask("WHY s0(1)")[-1] == "OK stands"
+        timed(f"{spares} {name} spare lines, withdrawn", lambda: peer.apply("RETRACT second 1"))
+        assert peer.ask("WHY s0(1)") == ["OK unsupported"]
+    finally:
+        stop()
+
+
 check("short", "1", 1)
 check("many-valued", ",".join("12345678"), 1)
 check("many-sided", ",".join("12345678"), 16)
 check("long", ",".join(["a" * 64] * 8), 1)
 check("long and many-sided", ",".join(["a" * 64] * 8), 16)
+check_spare_lines("short", "1", 20_000)
+check_spare_lines("long", ",".join(["a" * 64] * 8), 20_000)
+check_spare_lines("one statement's", ",".join(["a" * 64] * 8), 1)
