@@ -16,9 +16,12 @@ import server/saved_state_disk
 import ./refusal { Refusal }
 import ./revise { Quotas }
 import ./rule { Rule }
-import ./state { database }
+import ./state { State, database }
 import ./statement { Word }
 import ./talk
+
+// Assertions only change at a peer's request, and that function's claims say whose.
+claim never uses State.put_revision except [talk.handle_connection]
 
 data Options is cli.Cli {
   listen: net.Address,  // where peers connect

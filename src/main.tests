@@ -92,6 +92,27 @@ test "an agency's retraction doesn't touch another's assertion with the same id"
   })
 }
 
+test "each connection writes under its own name, and can't sign in again as another" {
+  with_server(() => {
+    for peer in peers { _ = write_bytes(peer, "AUTH {token_of(peer)}\n", 10s) }
+
+    replies = simulate(only: [], () => {
+      tasks.map(
+        peers,
+        peer => write_bytes(peer, "ASSERT 1 1 by({peer})\n", 10s).bytes().utf8_lossy(),
+      )
+    })
+
+    expect replies.all(reply => reply == "OK applied\n")
+
+    again = write_bytes("tax", "AUTH {token_of("registry")}\nRETRACT 1 1\n", 10s)
+    expect again.bytes() == "ERR unknown\n" and again.is_closed()
+    for peer in peers {
+      expect send("energy", "WHY by({peer})") == "FACT by({peer}) {peer} 1 1\nOK stands"
+    }
+  })
+}
+
 test "the configured rules are applied" {
   with_server(() => {
     expect send("registry", "ASSERT r1 1 lives_in(h17,north)") == "OK applied"

@@ -54,7 +54,7 @@ pub fn submit(edit state: State, key: Key, revision: Revision, quotas: Quotas) -
   if adds_data and not quotas.has_spare_memory { fail Refusal.full }
 
   before = copy state
-  state.revisions.put(key, revision)
+  state.put_revision(key, revision)
   if known is some(earlier) and line.of_revision(key, earlier) is some(ended) {
     // If the statement stands by another line, nothing depends on this one.
     if state.line_of(ended.statement) == ended { reconsider(edit state, [ended.statement]) }

@@ -46,7 +46,8 @@ pub StandingIndexes is store.Indexes<Statement, Standing> {
 pub type State {
   // The latest revision under each id that an agency has used. A retraction is kept for good,
   // since there's no telling how long an assertion may be delayed.
-  pub revisions: store.Table<Key, Revision, store.InMemory, RevisionIndexes> = store.Table(),
+  pub readonly revisions: store.Table<Key, Revision, store.InMemory, RevisionIndexes> =
+    store.Table(),
   pub readonly standing: store.Table<Statement, Standing, store.InMemory, StandingIndexes> =
     store.Table(),
 
@@ -136,6 +137,9 @@ pub fn State.stands(self, statement: Statement) -> Bool { @standing.has(statemen
 
 // Returns the line that a statement stands by, or none if it doesn't stand.
 pub fn State.line_of(self, statement: Statement) -> Line? { @standing.get(statement)?.line }
+
+// This is the only way to change an assertion, and claims in talk.stet say who may.
+pub fn State.put_revision(edit self, key: Key, revision: Revision) { @revisions.put(key, revision) }
 
 pub fn State.stand_by(edit self, line: Line) {
   var depth: Size = 0

@@ -5,13 +5,14 @@ import server/auth_throttle
 import server/config
 import server/listener
 import server/rules
+import server/saved_state
 import server/store
 import ./assertion { Key, Revision }
 import ./protocol
 import ./queries
 import ./refusal { Refusal }
 import ./revise { Quotas }
-import ./state { database }
+import ./state { State, database }
 import ./statement { Word }
 
 pub const options: listener.Options = listener.Options {
@@ -27,6 +28,14 @@ pub fn handle_connection(
   tokens: config.Tokens,
   quotas: Quotas,
 ) {
+  // A peer signs in once, and each write goes under the name that its token belongs to.
+  claim auth_throttle.verify_token_text.calls.size <= 1
+  claim before State.put_revision(_, key, _) {
+    any auth_throttle.verify_token_text(_, _, known) returned outcome {
+      outcome is :valid(name) and name == key.0 and identical(known, tokens)
+    }
+  }
+
   connection.mark_idle()
   first_line = connection.read_line(protocol.max_line_size)
   peer = sign_in(connection.socket, first_line, tokens) catch refusal {
@@ -71,6 +80,13 @@ fn sign_in(socket: net.Conn, line: [u8], tokens: config.Tokens) -> Word {
 }
 
 fn respond(peer: Word, line: [u8], quotas: Quotas) -> Text {
+  // It writes only what the request asks for.
+  claim before State.put_revision(_, key, revision) {
+    any protocol.parse(parsed) returned request {
+      parsed == line and request == :submit(key.1, revision)
+    }
+  }
+
   match protocol.parse(line) {
     :submit(id, revision) => submit((peer, id), revision, quotas)
     :query(query) => store.read_state(
@@ -84,6 +100,12 @@ fn submit(key: Key, revision: Revision, quotas: Quotas) -> Text {
   has_spare_memory = config.has_memory_for_growth(quotas.reserve(database.state().value))
   verdict = database.change(rules.no_caller(), (state, tx) => {
     // A full store mustn't keep a wrong conclusion standing.
+    claim before revise.submit(draft, _, _, _) {
+      if revision.assertion is none and draft.revisions.row(key)?.assertion is not none {
+        saved_state.Tx.allow_when_full called
+      }
+    }
+
     if revision.assertion is none and state.revisions.get(key)?.assertion is not none {
       tx.allow_when_full()
     }
