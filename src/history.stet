@@ -99,3 +99,51 @@ pub fn History.explain(self, event: Event) -> List<Line> {
     latest.value()
   })
 }
+
+// ## For the store's rules
+// In each of these, `before` is a copy from the start of this change.
+
+// No row was edited or removed, and each new one is numbered after all that was there.
+pub fn History.only_grew(self, before: History) -> Bool {
+  before.last_event <= @last_event
+    and before.last_change <= @last_change
+    and @events.all_changes(before.events, (number, was, _) => {
+      was is none and before.last_event < number <= @last_event
+    })
+    and @lines.all_changes(before.lines, ((_, change), was, _) => {
+      was is none and before.last_change < change <= @last_change
+    })
+}
+
+// Returns whether `count` events were added, as one change and with no gaps, and each `is_true`.
+// They have to be in strict order, with the losses first, so that none is told twice.
+pub fn History.added_events(self, before: History, count: Int, is_true: fn(Event) -> Bool) -> Bool {
+  if @last_event != before.last_event + count { return false }
+  var previous: (Bool, Statement)? = none
+  for number in before.last_event + 1..=@last_event {
+    event = @events.get(number) else return false
+    place = (event.kind is :gained, event.statement)
+    if previous is some(earlier) and earlier >= place { return false }
+    if not (event.change == @last_change == before.last_change + 1 and is_true(event)) {
+      return false
+    }
+
+    previous = place
+  }
+
+  true
+}
+
+// Returns whether `count` lines were added, as one change, and each `is_true` of its statement.
+pub fn History.added_lines(
+  self,
+  before: History,
+  count: Int,
+  is_true: fn(Statement, Line) -> Bool,
+) -> Bool {
+  if count > 0 and @last_change != before.last_change + 1 { return false }
+  @lines.size() == before.lines.size() + count
+    and @lines.all_changes(before.lines, ((statement, _), _, now) => {
+      now is some(added) and is_true(statement, added)
+    })
+}

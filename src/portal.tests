@@ -39,16 +39,16 @@ pub fn Portal.configure(edit self, file: Str) {
 }
 
 fn Portal.commit(edit self, take draft: State) {
-  expect is_allowed(@state, draft)
+  expect broken_rule(@state, draft) is none
   expect draft.standing_weight == draft.standing.all().values().sum(row => row.line.weight())
   @state = draft
 }
 
-// Returns whether the store's rules allow this change.
-pub fn is_allowed(before: State, after: State) -> Bool {
+// Returns the name of the first of the store's rules that this change breaks.
+pub fn broken_rule(before: State, after: State) -> Text? {
   var tx = saved_state.fake_tx("", Moment.epoch())
   saved_state.run_rules(before, after, edit tx)
-  tx.broken_rule is none
+  (tx.broken_rule?.text()).map(line => copy Str(line))
 }
 
 // Sends requests that all have to be applied.

@@ -2,7 +2,7 @@
 import server/saved_state
 import server/store
 import ./assertion { Assertion, Key, Revision }
-import ./history { Cause, Difference, History }
+import ./history { Cause, Difference, Event, History }
 import ./line { Line }
 import ./rule { Rule }
 import ./statement { Statement, Word }
@@ -108,7 +108,45 @@ pub State is saved_state.Stored {
     weight_adds_up = after.standing.total_change(before.standing, weight_of)
       == i128(after.standing_weight) - i128(before.standing_weight)
     tx.guard_rule("the weight is the sum of what stands", weight_adds_up)
+
+    tx.guard_rule("the history only grows", after.history.only_grew(before.history))
+
+    // Each new row of the history is true, and none is there twice. So if there are as many as
+    // there should be, none is missing.
+    var gains_and_losses = 0, new_lines = 0
+    _ = after.standing.all_changes(before.standing, (_, was, now) => {
+      if was is none or now is none { gains_and_losses += 1 }
+      if now is some(row) and was?.line != row.line { new_lines += 1 }
+      true
+    })
+
+    events_are_true = after.history.added_events(
+      before.history,
+      gains_and_losses,
+      event => happened(event, before, after),
+    )
+    tx.guard_rule("a change's events are just the difference in what stands", events_are_true)
+
+    lines_are_true = after.history.added_lines(before.history, new_lines, (statement, added) => {
+      after.line_of(statement) == added and before.line_of(statement) != added
+    })
+
+    tx.guard_rule("the history has each line that a statement comes to stand by", lines_are_true)
   }
+}
+
+fn happened(event: Event, before: State, after: State) -> Bool {
+  is_cause_true = match event.cause {
+    :asserted(key, version) | :retracted(key, version) => after.revisions.get(key) is some(now)
+      and now.version == version
+      and (now.assertion is none) == (event.cause is :retracted(_, _))
+      and before.revisions.get(key) != now
+    :rules => not after.rulebook.all_changes(before.rulebook, (_, _, _) => false)
+  }
+
+  is_cause_true
+    and before.stands(event.statement) == (event.kind is :lost)
+    and after.stands(event.statement) == (event.kind is :gained)
 }
 
 fn weight_of(row: Standing) -> Int { row.line.weight() }
