@@ -18,8 +18,21 @@ pub fn of_revision(key: Key, revision: Revision) -> Line? {
   }
 }
 
+// The line is what the rule says when its variables have these values.
+pub spec fn Line.is_instance(self, applied: Rule, values: Bindings) -> Bool {
+  applied.conclusion.gives(values, @statement)
+    and (every pattern in applied.premises {
+      any premise in @premises { pattern.gives(values, premise) }
+    })
+    and (every premise in @premises {
+      any pattern in applied.premises { pattern.gives(values, premise) }
+    })
+}
+
 // The bindings have to give each of the rule's variables a value.
 pub fn of_rule(name: Word, applied: Rule, bindings: Bindings) -> Line {
+  claim result.source == :derived(name) and result.is_instance(applied, bindings)
+
   var premises = List<Statement>()
   for pattern in applied.premises {
     premises.push_unique(pattern.fill(bindings) else panic("a premise was matched"))

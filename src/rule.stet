@@ -1,7 +1,9 @@
 // The portal's rules, and the file that configures them. A rule is a line such as
 //
 //     heating: discount(?home) IF lives_in(?home,?district) cold(?district)
-import ./statement { Statement, Word }
+part proofs/rule
+
+import ./statement { Statement, Word, arguments_of, predicate_of }
 
 pub type Term = value(Word) | variable(Word)
 
@@ -15,6 +17,27 @@ pub type Bindings = Map<Word, Word>
 
 // ## Matching
 
+// With these values for its variables, the pattern is this statement.
+pub spec fn Pattern.gives(self, bindings: Bindings, statement: Statement) -> Bool {
+  opaque
+  predicate_of(statement) == @predicate
+    and arguments_of(statement).size == @terms.size
+    and every position, term in @terms { term.gives(bindings, arguments_of(statement)[position]) }
+}
+
+pub spec fn Term.gives(self, bindings: Bindings, argument: [u8]) -> Bool {
+  match self {
+    :value(word) => word == argument
+    :variable(name) => bindings.get(name) is some(word) and word == argument
+  }
+}
+
+// Each variable that has a value in `fewer` has the same one in `more`.
+pub spec fn extends(more: Bindings, fewer: Bindings) -> Bool {
+  opaque
+  every name: Word { not fewer.has(name) or more.get(name) == fewer.get(name) }
+}
+
 pub fn Term.value_in(self, bindings: Bindings) -> Word? {
   match self {
     :value(word) => word
@@ -25,11 +48,26 @@ pub fn Term.value_in(self, bindings: Bindings) -> Word? {
 // Returns the bindings with what's needed to make the pattern this statement, or none if it can't
 // be.
 pub fn Pattern.bind(self, to: Statement, bindings: Bindings) -> Bindings? {
+  claim if result is some(found) { extends(found, bindings) and @gives(found, to) }
+
+  // It finds a way if there is one, and binds no more than it has to.
+  claim every values: Bindings {
+    if extends(values, bindings) and @gives(values, to) {
+      result is some(found) and extends(values, found)
+    }
+  }
+
   parts = statement.parts_of(to)
   if parts.predicate != @predicate or parts.arguments.size != @terms.size { return none }
 
   var extended = copy bindings
   for position, term in @terms {
+    invariant extends(extended, bindings)
+    invariant every done in 0..position { @terms[done].gives(extended, arguments_of(to)[done]) }
+    invariant every values: Bindings {
+      if extends(values, bindings) and @gives(values, to) { extends(values, extended) }
+    }
+
     argument = parts.arguments[position]
     expected = match term {
       :value(word) => word
@@ -44,10 +82,12 @@ pub fn Pattern.bind(self, to: Statement, bindings: Bindings) -> Bindings? {
 
 // Returns none if one of its variables has no value yet.
 pub fn Pattern.fill(self, bindings: Bindings) -> Statement? {
+  claim if result is some(filled) { @gives(bindings, filled) }
+
   var arguments = List<Word>()
   for term in @terms { arguments.push(try term.value_in(bindings)) }
 
-  Statement("{@predicate}({arguments.join(",")})")
+  statement.of_parts(@predicate, arguments)
 }
 
 // ## The rules file

@@ -1,5 +1,6 @@
 // Statements, such as `lives_in(h17,north)`. Each has just one spelling, so two statements are the
 // same exactly when their texts are.
+part proofs/statement
 
 pub const max_word_size = 64
 pub const max_arguments = 8
@@ -18,6 +19,12 @@ pub data Parts { predicate: Str, arguments: List<Str> }
 
 // Returns none if the text doesn't have that form. It doesn't check the arguments themselves.
 pub fn split(text: Str) -> Parts? {
+  claim if result is some(parts) {
+    parts.predicate == predicate_of(text)
+      and parts.arguments == arguments_of(text)
+      and text == spelled(predicate_of(text), arguments_of(text))
+  }
+
   (predicate, rest) = text.cut('(')
   inside = try (try rest).strip_suffix(")")
   arguments = inside.split(',').list()
@@ -26,7 +33,35 @@ pub fn split(text: Str) -> Parts? {
 }
 
 pub fn parts_of(statement: Statement) -> Parts {
+  claim result.predicate == predicate_of(statement)
+  claim result.arguments == arguments_of(statement)
+
   split(statement) else panic("a statement has that form")
+}
+
+// It takes one to eight arguments.
+pub fn of_parts(predicate: Word, arguments: [Word]) -> Statement {
+  claim predicate_of(result) == predicate and arguments_of(result) == arguments
+
+  proof if arguments.size > 0 { spelling_keeps_parts(predicate, arguments) }
+  Statement("{predicate}({arguments.join(",")})")
+}
+
+// What comes before the first parenthesis.
+pub spec fn predicate_of(text: [u8]) -> [u8] {
+  opaque
+  text[..text.find('(') else text.size]
+}
+
+// What's between the commas, from that parenthesis to the last byte.
+pub spec fn arguments_of(text: [u8]) -> [[u8]] {
+  opaque
+  start = predicate_of(text).size + 1
+  if start < text.size { text[start..text.size - 1].parts(',') } else { [] }
+}
+
+pub spec fn spelled(predicate: [u8], arguments: [[u8]]) -> [u8] {
+  predicate + ['('] + arguments.join([',']) + [')']
 }
 
 fn is_word(text: Str) -> Bool {

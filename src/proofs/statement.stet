@@ -1,0 +1,28 @@
+part of statement
+
+// So two statements that have the same parts are the same.
+pub proof fn is_its_parts(statement: Statement) {
+  claim statement.bytes == spelled(predicate_of(statement), arguments_of(statement))
+}
+
+proof fn spelling_keeps_parts(predicate: [u8], arguments: [[u8]]) {
+  require not predicate.has('('), arguments.size > 0
+  require every argument in arguments { not argument.has(',') }
+  claim predicate_of(spelled(predicate, arguments)) == predicate
+  claim arguments_of(spelled(predicate, arguments)) == arguments
+
+  joined_words_split(arguments)
+}
+
+proof fn joined_words_split(words: [[u8]]) {
+  require words.size > 0, every word in words { not word.has(',') }
+  claim words.join([',']).parts(',') == words
+
+  last = words.size - 1
+  if last == 0 {
+    parts_one(words[0], ',')
+  } else {
+    joined_words_split(words[..last])
+    parts_join(words[..last].join([',']), ',', words[last])
+  }
+}
