@@ -1,98 +1,226 @@
-// Finds the ways to match a rule's premises to statements that stand. Each search goes on until
-// `visit` returns false, and then returns false itself.
-import ./rule { Bindings, Pattern, Rule }
-import ./state { ArgumentKey, State }
+// Finds the ways to match a rule's premises to statements that stand, one at a time.
+import server/store
+import ./rule { Bindings, Pattern, extends }
+import ./state { ArgumentKey, Standing, State }
 import ./statement { Statement }
 
-// Visits every way to extend the bindings so that all of these patterns stand.
-pub fn visit_matches(
-  state: State,
-  patterns: [Pattern],
-  bindings: Bindings,
-  visit: fn(Bindings) -> Bool,
-) -> Bool {
-  if patterns.is_empty() { return visit(bindings) }
-
-  // allow(may-not-terminate): each level matches one of at most 16 patterns, and passes on the rest
-  match_one(
-    state,
-    patterns,
-    bindings,
-    (rest, extended) => visit_matches(state, rest, extended, visit),
-  )
+// With these values, each pattern is a statement that stands.
+pub spec fn all_stand(state: State, patterns: [Pattern], values: Bindings) -> Bool {
+  every pattern in patterns {
+    any statement: Statement { pattern.gives(values, statement) and state.holds(statement) }
+  }
 }
 
-// Visits a match for each of the rule's conclusions that doesn't stand yet. One is enough, so a
-// rule such as `inhabited(?d) IF lives_in(?home,?d)` needn't try every home.
-pub fn visit_new_conclusions(
-  state: State,
-  conclusion: Pattern,
-  patterns: [Pattern],
-  bindings: Bindings,
-  visit: fn(Bindings) -> Bool,
-) -> Bool {
-  if conclusion.fill(bindings) is some(concluded) {
-    if state.stands(concluded) { return true }
-    var goes_on = true
-    _ = visit_matches(state, patterns, bindings, complete => {
-      goes_on = visit(complete)
-      false
-    })
+// A match that's been begun: the patterns that are left, and the bindings so far.
+data Partial { patterns: List<Pattern>, bindings: Bindings }
 
-    return goes_on
+// The statements that are still to be tried for one pattern, and what's left after it.
+data Choice { pattern: Pattern, candidates: Candidates, rest: Partial }
+
+// A depth-first search, which goes on from `ready` if there is one, or else from its last choice.
+pub type Search { pub readonly state: read State, ready: Partial?, choices: List<Choice> = [] }
+  claim every choice in @choices { choice.candidates.are_in(@state) }
+
+// The search has yet to come to a match that these values agree with.
+pub spec fn Search.leads_to(self, values: Bindings) -> Bool {
+  opaque
+  (@ready is some(partial) and partial.leads_to(@state, values))
+    or any choice in @choices { choice.leads_to(@state, values) }
+}
+
+spec fn Partial.leads_to(self, state: State, values: Bindings) -> Bool {
+  extends(values, @bindings) and all_stand(state, @patterns, values)
+}
+
+spec fn Choice.leads_to(self, state: State, values: Bindings) -> Bool {
+  @rest.leads_to(state, values) and any statement: Statement {
+    @pattern.gives(values, statement) and @candidates.has(statement)
+  }
+}
+
+// Begins a search for the ways to extend the bindings so that all of these patterns stand.
+pub fn Search.new(state: State, take patterns: List<Pattern>, take bindings: Bindings) -> Search {
+  claim identical(result.state, state)
+  claim every values: Bindings {
+    result.leads_to(values) == (extends(values, bindings) and all_stand(state, patterns, values))
   }
 
-  // allow(may-not-terminate): each level matches one of at most 16 patterns, and passes on the rest
-  match_one(
-    state,
-    patterns,
-    bindings,
-    (rest, extended) => visit_new_conclusions(state, conclusion, rest, extended, visit),
-  )
+  Search { state, ready: Partial { patterns, bindings } }
 }
 
-// Takes the pattern with the fewest candidates, and visits each of its matches along with the other
-// patterns.
-fn match_one(
-  state: State,
-  patterns: [Pattern],
-  bindings: Bindings,
-  visit: fn([Pattern], Bindings) -> Bool,
-) -> Bool {
-  lookups = patterns.map(pattern => narrowest_lookup(state, pattern, bindings))
-  best = lookups.find_min_by(lookup => candidate_count(state, lookup))
+pub fn Search.next_match(edit self) -> Bindings? {
+  claim identical(@state, old @state)
+  claim if result is some(found) { (old self).leads_to(found) }
+  claim every values: Bindings {
+    if @leads_to(values) { (old self).leads_to(values) }
+  }
+
+  // No match is passed over.
+  claim every values: Bindings {
+    if (old self).leads_to(values) {
+      result is some(found) and (extends(values, found) or @leads_to(values))
+    }
+  }
+
+  loop {
+    invariant identical(@state, old @state)
+    invariant every values: Bindings { @leads_to(values) == (old self).leads_to(values) }
+
+    partial = try @next_partial()
+    if partial.patterns.is_empty() { return partial.bindings }
+    @go_on_from(partial)
+  }
+}
+
+// Returns a match whose conclusion doesn't stand yet. One is enough, so a rule such as
+// `inhabited(?d) IF lives_in(?home,?d)` needn't try every home.
+pub fn Search.next_new_conclusion(edit self, conclusion: Pattern) -> Bindings? {
+  claim identical(@state, old @state)
+  claim if result is some(found) { (old self).leads_to(found) }
+  claim every values: Bindings {
+    if @leads_to(values) { (old self).leads_to(values) }
+  }
+
+  claim every concluded: Statement {
+    if result is some(found) and conclusion.gives(found, concluded) { not @state.holds(concluded) }
+  }
+
+  // No new conclusion is passed over.
+  claim every values: Bindings {
+    every concluded: Statement {
+      if (old self).leads_to(values)
+          and conclusion.gives(values, concluded)
+          and not @state.holds(concluded) {
+        result is some(found) and (conclusion.gives(found, concluded) or @leads_to(values))
+      }
+    }
+  }
+
+  loop {
+    invariant identical(@state, old @state)
+    invariant every values: Bindings {
+      if @leads_to(values) { (old self).leads_to(values) }
+    }
+
+    invariant every values: Bindings {
+      every concluded: Statement {
+        if (old self).leads_to(values)
+            and conclusion.gives(values, concluded)
+            and not @state.holds(concluded) {
+          @leads_to(values)
+        }
+      }
+    }
+
+    partial = try @next_partial()
+    if conclusion.fill(partial.bindings) is some(concluded) {
+      if @state.stands(concluded) { continue }
+      var inner = Search(@state, partial.patterns, partial.bindings)
+      if inner.next_match() is some(found) { return found }
+    } else {
+      @go_on_from(partial)
+    }
+  }
+}
+
+// Takes the next partial match out of the search.
+fn Search.next_partial(edit self) -> Partial? {
+  claim identical(@state, old @state) and @ready is none
+  claim every values: Bindings {
+    (old self).leads_to(values)
+      == (result is some(partial) and (partial.leads_to(@state, values) or @leads_to(values)))
+  }
+
+  claim if result is none {
+    every values: Bindings { not @leads_to(values) }
+  }
+
+  if @ready.take() is some(partial) { return partial }
+  while @choices.pop() is some(last) {
+    invariant identical(@state, old @state) and @ready is none
+    invariant every values: Bindings { @leads_to(values) == (old self).leads_to(values) }
+
+    var choice = last
+    if choice.next_partial(@state) is some(partial) {
+      @choices.push(choice)
+      return partial
+    }
+  }
+
+  none
+}
+
+// Returns the partial match that the next candidate to fit the pattern makes.
+fn Choice.next_partial(edit self, state: State) -> Partial? {
+  proved require @candidates.are_in(state)
+  claim @candidates.are_in(state)
+  claim every values: Bindings {
+    (old self).leads_to(state, values)
+      == (result is some(partial) and (partial.leads_to(state, values) or @leads_to(state, values)))
+  }
+
+  loop {
+    invariant @candidates.are_in(state)
+    invariant every values: Bindings {
+      @leads_to(state, values) == (old self).leads_to(state, values)
+    }
+
+    statement = try @candidates.next()
+    bindings = @pattern.bind(statement, @rest.bindings) else continue
+    return Partial { patterns: @rest.patterns, bindings }
+  }
+}
+
+// Puts a partial match back, with its pattern that has the fewest candidates to be tried next.
+fn Search.go_on_from(edit self, take partial: Partial) {
+  proved require @ready is none
+  claim identical(@state, old @state)
+  claim every values: Bindings {
+    @leads_to(values) == ((old self).leads_to(values) or partial.leads_to(@state, values))
+  }
+
+  lookups = partial.patterns.map(pattern => narrowest_lookup(@state, pattern, partial.bindings))
+  best = lookups.find_min_by(lookup => candidate_count(@state, lookup))
     else panic("each variable of a conclusion is in a premise")
-  var rest = copy patterns
-  pattern = rest.remove(best)
+  var rest = partial
+  pattern = rest.patterns.remove(best)
 
-  match lookups[best] {
-    :exact(statement) => not state.stands(statement) or visit(rest, bindings)
-    :by_argument(key) => {
-      for row in state.standing.all_with_key(it => it.argument, key) {
-        extended = pattern.bind(row.key(), bindings) else continue
-        if not visit(rest, extended) { return false }
-      }
-
-      true
+  candidates: Candidates = match lookups[best] {
+    :exact(statement) => {
+      if @state.stands(statement) { @ready = rest }
+      return
     }
-    :by_prefix(prefix) => {
-      for row in state.standing.all().with_prefix(prefix) {
-        extended = pattern.bind(row.key(), bindings) else continue
-        if not visit(rest, extended) { return false }
-      }
-
-      true
-    }
+    :by_argument(key) => :by_argument(@state.standing.all_with_key(it => it.argument, key))
+    :by_prefix(prefix) => :by_prefix(@state.standing.all().with_prefix(prefix))
   }
+
+  @choices.push(Choice { pattern, candidates, rest })
 }
+
+// ## Finding candidates
 
 type Lookup = exact(Statement) | by_argument(ArgumentKey) | by_prefix(Text)
 
+// Whatever the pattern can be with these bindings, the lookup finds it.
+spec fn Lookup.suits(self, pattern: Pattern, bindings: Bindings) -> Bool {
+  match self {
+    :exact(statement) => pattern.gives(bindings, statement)
+    :by_argument((predicate, position, value)) => predicate == pattern.predicate
+      and pattern.terms.get(position) is some(term)
+      and term.gives(bindings, value)
+    :by_prefix(prefix) => prefix == pattern.predicate + "("
+  }
+}
+
 fn narrowest_lookup(state: State, pattern: Pattern, bindings: Bindings) -> Lookup {
+  claim result.suits(pattern, bindings)
+
   if pattern.fill(bindings) is some(statement) { return :exact(statement) }
 
   var lookups = List<Lookup>()
   for position, term in pattern.terms {
+    invariant every lookup in lookups { lookup.suits(pattern, bindings) }
+
     value = term.value_in(bindings) else continue
     lookups.push(:by_argument((pattern.predicate, position, value)))
   }
@@ -105,5 +233,35 @@ fn candidate_count(state: State, lookup: Lookup) -> Int {
     :exact(statement) => if state.stands(statement) { 1 } else { 0 }
     :by_argument(key) => state.standing.count_by(it => it.argument, key)
     :by_prefix(prefix) => state.standing.count_prefix(prefix)
+  }
+}
+
+type Candidates =
+  | by_argument(store.Iter<Statement, Standing, store.InMemory, store.ByIndex<Statement>>)
+  | by_prefix(store.Iter<Statement, Standing>)
+
+spec fn Candidates.has(self, statement: Statement) -> Bool {
+  match self {
+    :by_argument(rows) => rows.rows_left().has(statement)
+    :by_prefix(rows) => rows.rows_left().has(statement)
+  }
+}
+
+// They all stand, and the walk will skip none of them.
+spec fn Candidates.are_in(self, state: State) -> Bool {
+  plan = match self {
+    :by_argument(rows) => rows.plan
+    :by_prefix(rows) => rows.plan
+  }
+
+  plan.is_exact and not plan.is_limited and every statement: Statement {
+    if @has(statement) { state.holds(statement) }
+  }
+}
+
+fn Candidates.next(edit self) -> Statement? {
+  match edit self {
+    :by_argument(rows) => copy (try rows.next()).key()
+    :by_prefix(rows) => copy (try rows.next()).key()
   }
 }

@@ -5,7 +5,7 @@ import ./assertion { Assertion, Key, Revision }
 import ./history { Cause, Difference, Event, History }
 import ./line { Line }
 import ./rule { Rule }
-import ./statement { Statement, Word }
+import ./statement { Statement, Word, arguments_of, predicate_of }
 
 pub data RevisionIndexes {
   statement: store.Index<Statement>,
@@ -30,14 +30,33 @@ pub data Standing { line: Line, depth: Size }
 
 pub type ArgumentKey = (Word, Int, Word)  // A predicate, a position, and the argument that's there.
 
+pub spec fn has_argument(statement: Statement, key: ArgumentKey) -> Bool {
+  predicate_of(statement) == key.0
+    and arguments_of(statement).get(key.1) is some(argument)
+    and argument == key.2
+}
+
 pub data StandingIndexes { premise: store.Index<Statement>, argument: store.Index<ArgumentKey> }
 
 pub StandingIndexes is store.Indexes<Statement, Standing> {
   fn add_keys(edit self, key: Statement, standing: Standing) {
+    claim every premise: Statement {
+      @premise.has(premise) == ((old @premise).has(premise) or standing.line.premises.has(premise))
+    }
+
+    claim every found: ArgumentKey {
+      @argument.has(found) == ((old @argument).has(found) or has_argument(key, found))
+    }
+
     for premise in standing.line.premises { @premise.add(premise) }
 
     parts = statement.parts_of(key)
     for position, argument in parts.arguments {
+      invariant every found: ArgumentKey {
+        @argument.has(found)
+          == ((old @argument).has(found) or (has_argument(key, found) and found.1 < position))
+      }
+
       @argument.add((Word(parts.predicate), position, Word(argument)))
     }
   }
@@ -170,6 +189,9 @@ fn State.has_current_source(self, statement: Statement) -> Bool {
 
 // Returns the weight of the premises of all current assertions, whether or not they stand.
 pub fn State.premise_weight(self) -> Size { @revisions.sum_by(it => it.premise_weight, 0) }
+
+// What `stands` returns, for claims.
+pub spec fn State.holds(self, statement: Statement) -> Bool { @standing.row(statement) is not none }
 
 pub fn State.stands(self, statement: Statement) -> Bool { @standing.has(statement) }
 

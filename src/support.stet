@@ -1,7 +1,7 @@
 // Finds lines of support, and works out what survives the loss of some. Nothing here edits.
 import ./assertion { Key, Revision }
 import ./grounding { Step }
-import ./join
+import ./join { Search }
 import ./line { Line }
 import ./refusal { Refusal }
 import ./rule { Bindings, Rule }
@@ -23,13 +23,10 @@ pub fn visit_lines_for(state: State, statement: Statement, visit: fn(Line) -> Bo
 
   for (name, applied) in state.rulebook.all().to_list() {
     bindings = applied.conclusion.bind(statement, Map()) else continue
-    goes_on = join.visit_matches(
-      state,
-      applied.premises,
-      bindings,
-      complete => visit(line.of_rule(name, applied, complete)),
-    )
-    if not goes_on { return }
+    var search = Search(state, applied.premises, bindings)
+    while search.next_match() is some(complete) {
+      if not visit(line.of_rule(name, applied, complete)) { return }
+    }
   }
 }
 
@@ -67,14 +64,10 @@ pub fn Newcomers.add_conclusions(
   applied: Rule,
   bindings: Bindings,
 ) {
-  fits = join.visit_new_conclusions(
-    state,
-    applied.conclusion,
-    applied.premises,
-    bindings,
-    complete => @add(line.of_rule(name, applied, complete)),
-  )
-  if not fits { fail Refusal.full }
+  var search = Search(state, applied.premises, bindings)
+  while search.next_new_conclusion(applied.conclusion) is some(complete) {
+    if not @add(line.of_rule(name, applied, complete)) { fail Refusal.full }
+  }
 }
 
 fn Newcomers.add(edit self, found: Line) -> Bool {
