@@ -4,6 +4,7 @@ import server/store
 import ./assertion { Assertion, Key, Revision }
 import ./history { Cause, Difference, Event, History }
 import ./line { Line }
+import ./meaning
 import ./rule { Rule }
 import ./statement { Statement, Word, arguments_of, predicate_of }
 
