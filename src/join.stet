@@ -40,6 +40,7 @@ spec fn Choice.leads_to(self, state: State, values: Bindings) -> Bool {
 
 // Begins a search for the ways to extend the bindings so that all of these patterns stand.
 pub fn Search.new(state: State, take patterns: List<Pattern>, take bindings: Bindings) -> Search {
+  from state
   claim identical(result.state, state)
   claim every values: Bindings {
     result.leads_to(values) == (extends(values, bindings) and all_stand(state, patterns, values))

@@ -8,6 +8,10 @@ pub type Source = asserted(key: Key, version: Version) | derived(rule: Word)
 // A line is live while all of its premises stand.
 pub data Line { statement: Statement, premises: Premises, source: Source }
 
+pub spec fn Line.needs_no_more_than(self, other: Line) -> Bool {
+  every premise in @premises { other.premises.has(premise) }
+}
+
 // Returns none for a retraction.
 pub fn of_revision(key: Key, revision: Revision) -> Line? {
   asserted = try revision.assertion

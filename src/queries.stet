@@ -1,6 +1,7 @@
 // The requests that only read. Each returns its whole reply.
 import ./history { Cause, EventNumber, History }
 import ./line { Line }
+import ./live_lines { LiveLines }
 import ./protocol { Query }
 import ./refusal { Refusal }
 import ./state { State }
@@ -30,17 +31,16 @@ fn why(state: State, statement: Statement) -> Text {
 // A line is an echo if one of its premises stands only because the statement itself does.
 fn list_support(state: State, statement: Statement, skip: Int, limits: PageLimits) -> Text {
   var lines = List<Line>(), passed = 0, bytes = 0, has_more = false
-  support.visit_lines_for(state, statement, found => {
+  var live = LiveLines(state, statement)
+  while live.next() is some(found) {
     has_more = lines.size == limits.items or bytes >= limits.bytes
-    if has_more { return false }
+    if has_more { break }
     passed += 1
     if passed > skip {
       bytes += found.written().size
       lines.push(found)
     }
-
-    true
-  })
+  }
 
   are_all_facts = lines.all(found => found.premises.is_empty())
   falling = if are_all_facts { Set<Statement>() } else { support.falling_with(state, statement) }

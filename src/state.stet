@@ -16,10 +16,27 @@ pub data RevisionIndexes {
 
 pub RevisionIndexes is store.Indexes<Key, Revision> {
   fn add_keys(edit self, _key: Key, revision: Revision) {
+    claim every statement: Statement {
+      @statement.has(statement)
+        == ((old @statement).has(statement) or revision.assertion?.statement == statement)
+    }
+
+    claim every premise: Statement {
+      @premise.has(premise)
+        == ((old @premise).has(premise)
+          or (revision.assertion is some(made) and made.premises.has(premise)))
+    }
+
     asserted = revision.assertion else return
     @statement.add(asserted.statement)
     if asserted.premises.is_empty() { return }
-    for premise in asserted.premises { @premise.add(premise) }
+    for at, premise in asserted.premises {
+      invariant every added: Statement {
+        @premise.has(added) == ((old @premise).has(added) or asserted.premises[..at].has(added))
+      }
+
+      @premise.add(premise)
+    }
 
     @premise_weight.add_amount(0, line.premise_weight(asserted.statement, asserted.premises))
   }
@@ -195,6 +212,12 @@ pub fn State.premise_weight(self) -> Size { @revisions.sum_by(it => it.premise_w
 pub spec fn State.holds(self, statement: Statement) -> Bool { @standing.row(statement) is not none }
 
 pub fn State.stands(self, statement: Statement) -> Bool { @standing.has(statement) }
+
+pub fn State.all_stand(self, statements: [Statement]) -> Bool {
+  claim result == every statement in statements { @holds(statement) }
+
+  statements.all(statement => @stands(statement))
+}
 
 // Returns the line that a statement stands by, or none if it doesn't stand.
 pub fn State.line_of(self, statement: Statement) -> Line? { @standing.get(statement)?.line }

@@ -1,34 +1,12 @@
 // Finds lines of support, and works out what survives the loss of some. Nothing here edits.
-import ./assertion { Key, Revision }
 import ./grounding { Step }
 import ./join { Search }
 import ./line { Line }
+import ./live_lines { LiveLines }
 import ./refusal { Refusal }
 import ./rule { Bindings, Rule }
 import ./state { State }
 import ./statement { Statement, Word }
-
-fn is_live(state: State, line: Line) -> Bool { line.premises.all(premise => state.stands(premise)) }
-
-fn asserted_line(key: Key, revision: Revision) -> Line {
-  line.of_revision(key, revision) else panic("a retraction isn't indexed")
-}
-
-// Visits the live lines for a statement, until `visit` returns false.
-pub fn visit_lines_for(state: State, statement: Statement, visit: fn(Line) -> Bool) {
-  for row in state.revisions.all_with_key(it => it.statement, statement) {
-    found = asserted_line(row.key(), row.value())
-    if is_live(state, found) and not visit(found) { return }
-  }
-
-  for (name, applied) in state.rulebook.all().to_list() {
-    bindings = applied.conclusion.bind(statement, Map()) else continue
-    var search = Search(state, applied.premises, bindings)
-    while search.next_match() is some(complete) {
-      if not visit(line.of_rule(name, applied, complete)) { return }
-    }
-  }
-}
 
 // ## Gaining support
 
@@ -39,14 +17,15 @@ pub type Newcomers { room: Int, pub readonly lines: Map<Statement, Line> = Map()
 pub fn Newcomers.new(room: Int) -> Newcomers { Newcomers { room } }
 
 pub fn Newcomers.add_if_live(edit self, state: State, found: Line) {
-  if state.stands(found.statement) or not is_live(state, found) { return }
+  if state.stands(found.statement) or not state.all_stand(found.premises) { return }
   if not @add(found) { fail Refusal.full }
 }
 
 // Adds what follows directly from a statement that has begun to stand.
 pub fn Newcomers.add_consequences(edit self, state: State, premise: Statement) {
   for row in state.revisions.all_with_key(it => it.premise, premise) {
-    @add_if_live(state, asserted_line(row.key(), row.value()))
+    found = line.of_revision(row.key(), row.value()) else panic("a retraction isn't indexed")
+    @add_if_live(state, found)
   }
 
   for (name, applied) in state.rulebook.all().to_list() {
@@ -99,13 +78,14 @@ pub fn survivors(state: State, doubted: Set<Statement>, without: Statement? = no
   var lines = List<Line>(), steps = List<Step>()
   for statement in doubted {
     if without == statement { continue }
-    visit_lines_for(state, statement, found => {
+    var live = LiveLines(state, statement)
+    while live.next() is some(found) {
       needs = found.premises.filter(premise => doubted.has(premise))
       is_enough = needs.is_empty()
       lines.push(found)
       steps.push(Step { statement, needs })
-      not is_enough
-    })
+      if is_enough { break }
+    }
   }
 
   grounding.ground(steps).map(at => lines[at])
