@@ -6,12 +6,12 @@ import ./statement { Statement }
 pub data Step { statement: Statement, needs: List<Statement> }
 
 // A chain lists steps by their positions.
-spec fn reaches(steps: [Step], chain: [Size], statement: Statement) -> Bool {
+pub spec fn reaches(steps: [Step], chain: [Size], statement: Statement) -> Bool {
   any at in chain { at < steps.size and steps[at].statement == statement }
 }
 
 // Each step in a chain needs only what the steps before it have reached.
-spec fn is_chain(steps: [Step], chain: [Size]) -> Bool {
+pub spec fn is_chain(steps: [Step], chain: [Size]) -> Bool {
   every link in 0..chain.size {
     chain[link] < steps.size
       and every need in steps[chain[link]].needs { reaches(steps, chain[..link], need) }
@@ -19,10 +19,16 @@ spec fn is_chain(steps: [Step], chain: [Size]) -> Bool {
 }
 
 // No step could take the chain to a new statement.
-spec fn is_complete(steps: [Step], chain: [Size]) -> Bool {
+pub spec fn is_complete(steps: [Step], chain: [Size]) -> Bool {
   every step in steps {
     reaches(steps, chain, step.statement)
       or any need in step.needs { not reaches(steps, chain, need) }
+  }
+}
+
+pub spec fn has_no_repeats(steps: [Step], chain: [Size]) -> Bool {
+  every link in 0..chain.size {
+    chain[link] < steps.size and not reaches(steps, chain[..link], steps[chain[link]].statement)
   }
 }
 
@@ -30,6 +36,7 @@ spec fn is_complete(steps: [Step], chain: [Size]) -> Bool {
 pub fn ground(steps: [Step]) -> List<Size> {
   claim is_chain(steps, result)
   claim is_complete(steps, result)
+  claim has_no_repeats(steps, result)
 
   var chain = List<Size>(), reached = Set<Statement>()
   var to_try = List<Size>.filled_by(steps.size, at => steps.size - 1 - at)
@@ -38,6 +45,7 @@ pub fn ground(steps: [Step]) -> List<Size> {
   var waiting = Map<Statement, List<Size>>()
   while to_try.pop() is some(at) {
     invariant is_chain(steps, chain)
+    invariant has_no_repeats(steps, chain)
     invariant every statement: Statement {
       reached.has(statement) == reaches(steps, chain, statement)
     }

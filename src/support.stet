@@ -3,6 +3,7 @@ import ./grounding { Step }
 import ./join { Search }
 import ./line { Line }
 import ./live_lines { LiveLines }
+import ./meaning { is_live }
 import ./refusal { Refusal }
 import ./rule { Bindings, Rule }
 import ./state { State }
@@ -61,9 +62,23 @@ fn Newcomers.add(edit self, found: Line) -> Bool {
 // Returns these statements, and all whose explanations lead through one of them. Any other has a
 // chain of support that doesn't need them.
 pub fn with_dependents(state: State, statements: [Statement]) -> Set<Statement> {
+  claim every statement in statements { result.has(statement) }
+  claim every statement in result { statements.has(statement) or state.holds(statement) }
+  claim has_its_dependents(state, result, except: [])
+
   var found = Set.of(statements), to_visit = copy statements
   while to_visit.pop() is some(premise) {
-    for dependent in state.standing.all_with_key(it => it.premise, premise).keys() {
+    invariant every statement in statements { found.has(statement) }
+    invariant every statement in found { statements.has(statement) or state.holds(statement) }
+    invariant has_its_dependents(state, found, except: to_visit)
+
+    dependents = state.standing.all_with_key(it => it.premise, premise).keys()
+    for at, dependent in dependents {
+      invariant every statement in statements { found.has(statement) }
+      invariant every statement in found { statements.has(statement) or state.holds(statement) }
+      invariant has_its_dependents(state, found, except: to_visit + [premise])
+      invariant every done in dependents[..at] { found.has(done) }
+
       if found.add(dependent) { to_visit.push(dependent) }
     }
   }
@@ -71,15 +86,64 @@ pub fn with_dependents(state: State, statements: [Statement]) -> Set<Statement> 
   found
 }
 
+// Whatever stands by a line that needs a member is a member too, unless that one is in `except`.
+pub spec fn has_its_dependents(state: State, members: Set<Statement>, except: [Statement]) -> Bool {
+  every statement: Statement {
+    if state.standing.row(statement) is some(row) and not members.has(statement) {
+      every premise in row.line.premises { not members.has(premise) or except.has(premise) }
+    }
+  }
+}
+
+pub spec fn has_line_for(lines: [Line], statement: Statement) -> Bool {
+  any found in lines { found.statement == statement }
+}
+
 // Returns a line for each doubted statement that's still grounded, with premises before what rests
 // on them. Doubted statements can't vouch for each other, which is how a circle falls.
 // The statement in `without` is taken to have no lines at all.
 pub fn survivors(state: State, doubted: Set<Statement>, without: Statement? = none) -> List<Line> {
+  claim every found in result { doubted.has(found.statement) and is_live(state, found) }
+  claim every at, found in result {
+    not has_line_for(result[..at], found.statement) and every premise in found.premises {
+      not doubted.has(premise) or has_line_for(result[..at], premise)
+    }
+  }
+
+  // Any other doubted statement only has lines that need another of those.
+  claim every other: Line {
+    if doubted.has(other.statement) and without != other.statement and is_live(state, other) {
+      has_line_for(result, other.statement) or any premise in other.premises {
+        doubted.has(premise) and not has_line_for(result, premise)
+      }
+    }
+  }
+
   var lines = List<Line>(), steps = List<Step>()
   for statement in doubted {
+    invariant are_steps_of(state, doubted, lines, steps)
+    invariant every other: Line {
+      if doubted.has(other.statement) and without != other.statement and is_live(state, other) {
+        _rest.has(other.statement) or has_step_for(doubted, steps, other)
+      }
+    }
+
     if without == statement { continue }
+    spec earlier = steps
     var live = LiveLines(state, statement)
     while live.next() is some(found) {
+      invariant identical(live.state, state) and live.statement == statement
+      invariant are_steps_of(state, doubted, lines, steps)
+      invariant every other: Line {
+        if has_step_for(doubted, earlier, other) { has_step_for(doubted, steps, other) }
+      }
+
+      invariant every other: Line {
+        if other.statement == statement and is_live(state, other) {
+          live.leads_to(other) or has_step_for(doubted, steps, other)
+        }
+      }
+
       needs = found.premises.filter(premise => doubted.has(premise))
       is_enough = needs.is_empty()
       lines.push(found)
@@ -89,6 +153,26 @@ pub fn survivors(state: State, doubted: Set<Statement>, without: Statement? = no
   }
 
   grounding.ground(steps).map(at => lines[at])
+}
+
+// Each line is live, and the step beside it needs just its doubted premises.
+spec fn are_steps_of(state: State, doubted: Set<Statement>, lines: [Line], steps: [Step]) -> Bool {
+  steps.size == lines.size and every at, found in lines {
+    doubted.has(found.statement)
+      and is_live(state, found)
+      and steps[at].statement == found.statement
+      and every premise in found.premises {
+        not doubted.has(premise) or steps[at].needs.has(premise)
+      }
+  }
+}
+
+// Some step leads to the line's statement, and needs no more than its doubted premises.
+spec fn has_step_for(doubted: Set<Statement>, steps: [Step], other: Line) -> Bool {
+  any step in steps {
+    step.statement == other.statement
+      and every need in step.needs { doubted.has(need) and other.premises.has(need) }
+  }
 }
 
 // Returns this statement, and all that would be withdrawn along with it.
