@@ -3,9 +3,9 @@ import ./grounding { Step }
 import ./join { Search }
 import ./line { Line }
 import ./live_lines { LiveLines }
-import ./meaning { is_live }
+import ./meaning { is_current, is_live }
 import ./refusal { Refusal }
-import ./rule { Bindings, Rule }
+import ./rule { Bindings, Rule, extends }
 import ./state { State }
 import ./statement { Statement, Word }
 
@@ -15,23 +15,124 @@ import ./statement { Statement, Word }
 // the search for them fails as soon as they weigh more than there's room for.
 pub type Newcomers { room: Int, pub readonly lines: Map<Statement, Line> = Map() }
 
+// Each is live, and none stands yet.
+pub spec fn Newcomers.are_for(self, state: State) -> Bool {
+  every statement, found in @lines {
+    found.statement == statement and is_live(state, found) and not state.holds(statement)
+  }
+}
+
+// The statement stands, or is about to.
+pub spec fn Newcomers.covers(self, state: State, statement: Statement) -> Bool {
+  state.holds(statement) or @lines.has(statement)
+}
+
+// None has been dropped, and those that were added are live and don't stand yet.
+pub spec fn Newcomers.grew_from(self, earlier: Newcomers, state: State) -> Bool {
+  (every statement, _ in earlier.lines { @lines.has(statement) })
+    and (not earlier.are_for(state) or @are_for(state))
+}
+
 pub fn Newcomers.new(room: Int) -> Newcomers { Newcomers { room } }
 
 pub fn Newcomers.add_if_live(edit self, state: State, found: Line) {
+  proved require is_current(state, found)
+  claim @grew_from(old self, state)
+  claim if succeeds and is_live(state, found) { @covers(state, found.statement) }
+
   if state.stands(found.statement) or not state.all_stand(found.premises) { return }
-  if not @add(found) { fail Refusal.full }
+  @add(found)
 }
 
 // Adds what follows directly from a statement that has begun to stand.
 pub fn Newcomers.add_consequences(edit self, state: State, premise: Statement) {
+  claim @grew_from(old self, state)
+  claim every other: Line {
+    if succeeds and is_live(state, other) and other.premises.has(premise) {
+      @covers(state, other.statement)
+    }
+  }
+
   for row in state.revisions.all_with_key(it => it.premise, premise) {
+    invariant @grew_from(old self, state)
+    invariant every other: Line {
+      if is_live(state, other)
+          and other.premises.has(premise)
+          and other.source is :asserted(key, _) {
+        _rest.rows_left().has(key) or @covers(state, other.statement)
+      }
+    }
+
     found = line.of_revision(row.key(), row.value()) else panic("a retraction isn't indexed")
     @add_if_live(state, found)
   }
 
-  for (name, applied) in state.rulebook.all().to_list() {
-    for pattern in applied.premises {
-      @add_conclusions(state, name, applied, pattern.bind(premise, Map()) else continue)
+  rules = state.rulebook.all().to_list()
+  for at, (name, applied) in rules {
+    invariant @grew_from(old self, state)
+    invariant every other: Line {
+      if is_live(state, other) and other.premises.has(premise) {
+        @covers(state, other.statement)
+          or any (later, _) in rules[at..] { other.source == :derived(later) }
+      }
+    }
+
+    @add_conclusions_from(state, name, applied, premise)
+  }
+}
+
+// Adds what a rule concludes with this statement as any of its premises.
+fn Newcomers.add_conclusions_from(
+  edit self,
+  state: State,
+  name: Word,
+  applied: Rule,
+  premise: Statement,
+) {
+  proved require state.rulebook.row(name) == applied
+  claim @grew_from(old self, state)
+  claim every other: Line {
+    if succeeds
+        and is_live(state, other)
+        and other.source == :derived(name)
+        and other.premises.has(premise) {
+      @covers(state, other.statement)
+    }
+  }
+
+  for at, pattern in applied.premises {
+    invariant @grew_from(old self, state)
+    invariant every done in applied.premises[..at] {
+      every values: Bindings {
+        if done.gives(values, premise) { @covers_conclusion(state, applied, values) }
+      }
+    }
+
+    @add_conclusions(state, name, applied, pattern.bind(premise, Map()) else continue)
+  }
+
+  prove every other: Line {
+    every values: Bindings {
+      if is_live(state, other)
+          and other.is_instance(applied, values)
+          and other.premises.has(premise) {
+        @covers(state, other.statement)
+      }
+    }
+  }
+}
+
+// If the rule's premises stand with these values, its conclusion is covered.
+pub spec fn Newcomers.covers_conclusion(
+  self,
+  state: State,
+  applied: Rule,
+  values: Bindings,
+) -> Bool {
+  every concluded: Statement {
+    if join.all_stand(state, applied.premises, values)
+        and applied.conclusion.gives(values, concluded) {
+      @covers(state, concluded)
     }
   }
 }
@@ -44,17 +145,34 @@ pub fn Newcomers.add_conclusions(
   applied: Rule,
   bindings: Bindings,
 ) {
+  proved require state.rulebook.row(name) == applied
+  claim @grew_from(old self, state)
+  claim every values: Bindings {
+    if succeeds and extends(values, bindings) { @covers_conclusion(state, applied, values) }
+  }
+
   var search = Search(state, applied.premises, bindings)
   while search.next_new_conclusion(applied.conclusion) is some(complete) {
-    if not @add(line.of_rule(name, applied, complete)) { fail Refusal.full }
+    invariant identical(search.state, state) and @grew_from(old self, state)
+    invariant every values: Bindings {
+      if search.leads_to(values) { join.all_stand(state, applied.premises, values) }
+    }
+
+    invariant every values: Bindings {
+      if extends(values, bindings) {
+        search.leads_to(values) or @covers_conclusion(state, applied, values)
+      }
+    }
+
+    @add(line.of_rule(name, applied, complete))
   }
 }
 
-fn Newcomers.add(edit self, found: Line) -> Bool {
-  if @lines.has(found.statement) { return true }
+fn Newcomers.add(edit self, found: Line) {
+  if @lines.has(found.statement) { return }
   @room -= found.weight()
   @lines[found.statement] = found
-  @room >= 0
+  if @room < 0 { fail Refusal.full }
 }
 
 // ## Losing support
