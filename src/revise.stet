@@ -1,7 +1,8 @@
 // Applies what an agency says, or a change of rules, and all that follows from it. Each edits a
 // draft of the State, which is discarded if it fails.
 import ./assertion { Key, Revision, Verdict }
-import ./line
+import ./line { Line }
+import ./meaning { is_current, is_grounded, is_live, is_right }
 import ./refusal { Refusal }
 import ./rule { Rule }
 import ./state { State }
@@ -41,6 +42,8 @@ pub fn submit(edit state: State, key: Key, revision: Revision, quotas: Quotas) -
   // No quota keeps an agency from retracting what it has asserted.
   claim if previous is not none and revision.assertion is none { succeeds }
 
+  claim if succeeds and is_right(old state) { is_right(state) }
+
   known = state.revisions.get(key)
   verdict = assertion.judge(known, revision)
   if verdict is not :applied { return verdict }
@@ -76,25 +79,52 @@ pub fn submit(edit state: State, key: Key, revision: Revision, quotas: Quotas) -
 
 // Makes these the portal's rules.
 pub fn configure(edit state: State, rules: Map<Word, Rule>, quotas: Quotas) {
+  claim if succeeds {
+    every name: Word { state.rulebook.row(name) == rules.get(name) }
+  }
+
+  claim if succeeds and is_right(old state) { is_right(state) }
+
   saved = state.rulebook.all().to_map()
   if saved == rules { return }
 
   before = copy state
   ended = saved.keys().filter(name => rules.get(name) != saved.get(name))
   begun = rules.keys().filter(name => rules.get(name) != saved.get(name))
-  for name in ended { state.rulebook.remove(name) }
-  for name in begun { state.rulebook.put(name, rules[name]) }
+  for at, name in ended {
+    invariant every other: Word {
+      state.rulebook.row(other) == if ended[..at].has(other) { none } else { saved.get(other) }
+    }
 
-  var unsupported = List<Statement>()
-  for row in state.standing.all() {
-    if row.value().line.source is :derived(name) and ended.has(name) { unsupported.push(row.key()) }
+    state.rulebook.remove(name)
   }
 
-  reconsider(edit state, unsupported)
+  for at, name in begun {
+    invariant every other: Word {
+      state.rulebook.row(other) == rules.get(other) or begun[at..].has(other)
+    }
+
+    state.rulebook.put(name, rules[name])
+  }
+
+  prove every name: Word { state.rulebook.row(name) == rules.get(name) }
+  prove every other: Line {
+    is_current(state, other) == is_current(before, other)
+      or (other.source is :derived(name)
+        and if is_current(before, other) { ended.has(name) } else { begun.has(name) })
+  }
+
+  reconsider(edit state, support.derived_by(state, ended))
 
   var newcomers = Newcomers(room_left(state, quotas))
-  for name in begun { newcomers.add_conclusions(state, name, rules[name], Map()) }
+  for at, name in begun {
+    invariant newcomers.are_for(state)
+    invariant every done in begun[..at] { newcomers.covers_rule(state, done) }
 
+    newcomers.add_rule(state, name)
+  }
+
+  prove if is_right(before) { is_right_but_for(state, newcomers) }
   derive(edit state, newcomers, quotas)
   state.record_since(before, :rules)
 }
@@ -104,24 +134,111 @@ fn room_left(state: State, quotas: Quotas) -> Int { quotas.standing_weight - sta
 // These statements have lost the lines that they stood by. Each of them, and each that depends on
 // one, either gets a line that's still grounded or is withdrawn.
 fn reconsider(edit state: State, unsupported: [Statement]) {
+  proved require every statement in unsupported { state.holds(statement) }
+  claim if is_grounded_but_for(old state, unsupported) { is_grounded(state) }
+  claim every statement: Statement {
+    if state.holds(statement) { (old state).holds(statement) }
+  }
+
+  // Nothing is withdrawn that still has a live line.
+  claim every other: Line {
+    if is_live(state, other) and (old state).holds(other.statement) { state.holds(other.statement) }
+  }
+
+  spec was_grounded = is_grounded_but_for(state, unsupported)
   var doubted = support.with_dependents(state, unsupported)
-  for survivor in support.survivors(state, doubted) {
+  spec at_first = doubted
+  survivors = support.survivors(state, doubted)
+  for at, survivor in survivors {
+    invariant every statement: Statement { state.holds(statement) == (old state).holds(statement) }
+    invariant every statement: Statement {
+      doubted.has(statement)
+        == (at_first.has(statement) and not support.has_line_for(survivors[..at], statement))
+    }
+
+    invariant if was_grounded { is_grounded_without(state, doubted) }
+
     doubted.swap_remove(survivor.statement)
     state.stand_by(survivor)
   }
 
-  for statement in doubted { state.withdraw(statement) }
+  for statement in doubted {
+    invariant every other: Statement {
+      state.holds(other)
+        == ((old state).holds(other) and (_rest.has(other) or not doubted.has(other)))
+    }
+
+    invariant if was_grounded { is_grounded_without(state, doubted) }
+
+    state.withdraw(statement)
+  }
+}
+
+// All that's wrong with what stands is that these statements' lines have ended.
+spec fn is_grounded_but_for(state: State, unsupported: [Statement]) -> Bool {
+  every statement: Statement {
+    if state.standing.row(statement) is some(row) {
+      (is_current(state, row.line) or unsupported.has(statement))
+        and meaning.rests_on_lower(state, statement)
+    }
+  }
+}
+
+// What's beyond doubt is grounded, and rests on nothing that's doubted.
+spec fn is_grounded_without(state: State, doubted: Set<Statement>) -> Bool {
+  every statement: Statement {
+    if state.standing.row(statement) is some(row) and not doubted.has(statement) {
+      is_current(state, row.line)
+        and meaning.rests_on_lower(state, statement)
+        and every premise in row.line.premises { not doubted.has(premise) }
+    }
+  }
 }
 
 // Makes the newcomers stand, and then whatever follows from them, a round at a time.
 fn derive(edit state: State, take first: Newcomers, quotas: Quotas) {
+  proved require first.are_for(state)
+  claim if succeeds and is_right_but_for(old state, first) { is_right(state) }
+
+  spec was_right = is_right_but_for(state, first)
   var round = first
   while not round.lines.is_empty() {
-    for _, found in round.lines { state.stand_by(found) }
+    invariant round.are_for(state)
+    invariant if was_right { is_right_but_for(state, round) }
+
+    spec earlier = state
+    for _, found in round.lines {
+      invariant every statement: Statement {
+        state.holds(statement)
+          == (earlier.holds(statement) or (round.lines.has(statement) and not _rest.has(statement)))
+      }
+
+      invariant if was_right { is_grounded(state) }
+
+      state.stand_by(found)
+    }
 
     var next = Newcomers(room_left(state, quotas))
-    for statement, _ in round.lines { next.add_consequences(state, statement) }
+    for statement, _ in round.lines {
+      invariant next.are_for(state)
+      invariant every other: Line {
+        every premise in other.premises {
+          if is_live(state, other) and round.lines.has(premise) and not _rest.has(premise) {
+            next.covers(state, other.statement)
+          }
+        }
+      }
+
+      next.add_consequences(state, statement)
+    }
 
     round = next
+  }
+}
+
+// All that's wrong is that the newcomers don't stand yet.
+spec fn is_right_but_for(state: State, newcomers: Newcomers) -> Bool {
+  is_grounded(state) and every other: Line {
+    if is_live(state, other) { newcomers.covers(state, other.statement) }
   }
 }

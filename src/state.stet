@@ -169,6 +169,12 @@ pub State is saved_state.Stored {
     })
 
     tx.guard_rule("the history has each line that a statement comes to stand by", lines_are_true)
+
+    // Just what's supported stands. To check that would mean deriving everything a second time, so
+    // it's only proved. package.stet lets nothing but a test skip the proof.
+    if not tx.skips_proof {
+      proved require if meaning.is_right(before) { meaning.is_right(after) }
+    }
   }
 }
 
@@ -225,7 +231,21 @@ pub fn State.line_of(self, statement: Statement) -> Line? { @standing.get(statem
 // This is the only way to change an assertion, and claims in talk.stet say who may.
 pub fn State.put_revision(edit self, key: Key, revision: Revision) { @revisions.put(key, revision) }
 
+pub spec fn State.stands_as_in(self, before: State, except: Statement) -> Bool {
+  every other: Statement {
+    other == except or @standing.row(other) == before.standing.row(other)
+  }
+}
+
 pub fn State.stand_by(edit self, line: Line) {
+  claim @standing.row(line.statement) is some(row)
+    and row.line == line
+    and every premise in line.premises {
+      (old self).standing.row(premise) is some(below) and below.depth < row.depth
+    }
+
+  claim @stands_as_in(old self, except: line.statement)
+
   var depth: Size = 0
   for premise in line.premises {
     below = @standing.get(premise) else panic("the line is live")
@@ -240,6 +260,8 @@ pub fn State.stand_by(edit self, line: Line) {
 }
 
 pub fn State.withdraw(edit self, statement: Statement) {
+  claim not @holds(statement) and @stands_as_in(old self, except: statement)
+
   was = @line_of(statement) else panic("only what stands is withdrawn")
   @standing_weight -= was.weight()
   @standing.remove(statement)

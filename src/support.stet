@@ -81,6 +81,28 @@ pub fn Newcomers.add_consequences(edit self, state: State, premise: Statement) {
   }
 }
 
+// Adds all that follows directly from a rule that's new in the rulebook.
+pub fn Newcomers.add_rule(edit self, state: State, name: Word) {
+  claim @grew_from(old self, state)
+  claim if succeeds { @covers_rule(state, name) }
+
+  applied = state.rulebook.get(name) else panic("the rule has been saved")
+  @add_conclusions(state, name, applied, Map())
+  prove every other: Line {
+    every values: Bindings {
+      if is_live(state, other) and other.is_instance(applied, values) {
+        @covers(state, other.statement)
+      }
+    }
+  }
+}
+
+pub spec fn Newcomers.covers_rule(self, state: State, name: Word) -> Bool {
+  every other: Line {
+    if is_live(state, other) and other.source == :derived(name) { @covers(state, other.statement) }
+  }
+}
+
 // Adds what a rule concludes with this statement as any of its premises.
 fn Newcomers.add_conclusions_from(
   edit self,
@@ -123,12 +145,7 @@ fn Newcomers.add_conclusions_from(
 }
 
 // If the rule's premises stand with these values, its conclusion is covered.
-pub spec fn Newcomers.covers_conclusion(
-  self,
-  state: State,
-  applied: Rule,
-  values: Bindings,
-) -> Bool {
+spec fn Newcomers.covers_conclusion(self, state: State, applied: Rule, values: Bindings) -> Bool {
   every concluded: Statement {
     if join.all_stand(state, applied.premises, values)
         and applied.conclusion.gives(values, concluded) {
@@ -138,7 +155,7 @@ pub spec fn Newcomers.covers_conclusion(
 }
 
 // Adds what a rule concludes from these bindings.
-pub fn Newcomers.add_conclusions(
+fn Newcomers.add_conclusions(
   edit self,
   state: State,
   name: Word,
@@ -176,6 +193,31 @@ fn Newcomers.add(edit self, found: Line) {
 }
 
 // ## Losing support
+
+// Returns the statements that stand by one of these rules.
+pub fn derived_by(state: State, names: [Word]) -> List<Statement> {
+  claim every statement: Statement {
+    result.has(statement)
+      == (state.standing.row(statement) is some(row)
+        and row.line.source is :derived(name)
+        and names.has(name))
+  }
+
+  var found = List<Statement>()
+  for row in state.standing.all() {
+    invariant every statement: Statement {
+      found.has(statement)
+        == (not _rest.rows_left().has(statement)
+          and state.standing.row(statement) is some(done)
+          and done.line.source is :derived(name)
+          and names.has(name))
+    }
+
+    if row.value().line.source is :derived(name) and names.has(name) { found.push(row.key()) }
+  }
+
+  found
+}
 
 // Returns these statements, and all whose explanations lead through one of them. Any other has a
 // chain of support that doesn't need them.
