@@ -1,7 +1,7 @@
 // A line of support is one reason for a statement to stand.
 import ./assertion { Key, Revision, Version }
 import ./rule { Bindings, Pattern, Rule }
-import ./statement { Premises, Statement, Word }
+import ./statement { Premises, Statement, Word, is_short, max_statement_size }
 
 pub type Source = asserted(key: Key, version: Version) | derived(rule: Word)
 
@@ -93,6 +93,12 @@ pub fn explain(statement: Statement, line_of: fn(Statement) -> Line) -> List<Lin
 // Estimates the bytes of working memory that it takes to withdraw a statement that stands by this
 // line, or to give it another. test/full.py tries the estimate.
 pub fn Line.weight(self) -> Int {
+  // These only show that a sum of weights can't overflow.
+  claim never panics
+  claim 2_500 <= result <= 3_000_000
+
+  proof is_short(@statement)
+
   // The statement is repeated in a few rows, and in an index for each argument.
   copies = 3 + (@statement.count(",") + 1)
   2_500 + 6 * copies * @statement.size + premise_weight(@statement, @premises)
@@ -100,6 +106,11 @@ pub fn Line.weight(self) -> Int {
 
 // Returns how much more a line with these premises weighs than an original fact.
 pub fn premise_weight(statement: Statement, premises: Premises) -> Size {
+  claim never panics
+  claim result <= 10_000 * premises.size
+
+  proof is_short(statement)
+  prove every premise in premises { premise.size <= max_statement_size } by { is_short(premise) }
   premises.sum(premise => 500 + 10 * premise.size + 6 * statement.size)
 }
 

@@ -43,6 +43,7 @@ pub fn submit(edit state: State, key: Key, revision: Revision, quotas: Quotas) -
   claim if previous is not none and revision.assertion is none { succeeds }
 
   claim if succeeds and is_right(old state) { is_right(state) }
+  claim state.is_weighed_since(old state)
 
   known = state.revisions.get(key)
   verdict = assertion.judge(known, revision)
@@ -84,6 +85,7 @@ pub fn configure(edit state: State, rules: Map<Word, Rule>, quotas: Quotas) {
   }
 
   claim if succeeds and is_right(old state) { is_right(state) }
+  claim state.is_weighed_since(old state)
 
   saved = state.rulebook.all().to_map()
   if saved == rules { return }
@@ -135,6 +137,7 @@ fn room_left(state: State, quotas: Quotas) -> Int { quotas.standing_weight - sta
 // one, either gets a line that's still grounded or is withdrawn.
 fn reconsider(edit state: State, unsupported: [Statement]) {
   proved require every statement in unsupported { state.holds(statement) }
+  claim state.is_weighed_since(old state)
   claim if is_grounded_but_for(old state, unsupported) { is_grounded(state) }
   claim every statement: Statement {
     if state.holds(statement) { (old state).holds(statement) }
@@ -199,6 +202,7 @@ spec fn is_grounded_without(state: State, doubted: Set<Statement>) -> Bool {
 fn derive(edit state: State, take first: Newcomers, quotas: Quotas) {
   proved require first.are_for(state)
   claim if succeeds and is_right_but_for(old state, first) { is_right(state) }
+  claim state.is_weighed_since(old state)
 
   spec was_right = is_right_but_for(state, first)
   var round = first

@@ -144,7 +144,8 @@ pub State is saved_state.Stored {
 
     weight_adds_up = after.standing.total_change(before.standing, weight_of)
       == i128(after.standing_weight) - i128(before.standing_weight)
-    tx.guard_rule("the weight is the sum of what stands", weight_adds_up)
+    kept_weight = tx.keeps_rule("the weight is the sum of what stands", weight_adds_up)
+    proved require kept_weight
 
     tx.guard_rule("the history only grows", after.history.only_grew(before.history))
 
@@ -193,6 +194,12 @@ fn happened(event: Event, before: State, after: State) -> Bool {
 }
 
 fn weight_of(row: Standing) -> Int { row.line.weight() }
+
+// The total has moved by just as much as the rows that it adds up.
+pub spec fn State.is_weighed_since(self, before: State) -> Bool {
+  @standing.sum_change(before.standing, weight_of) is some(added)
+    and added == @standing_weight - before.standing_weight
+}
 
 // Both of these are true of a statement that doesn't stand.
 fn State.rests_on_lower(self, statement: Statement) -> Bool {
@@ -245,6 +252,7 @@ pub fn State.stand_by(edit self, line: Line) {
     }
 
   claim @stands_as_in(old self, except: line.statement)
+  claim @is_weighed_since(old self)
 
   var depth: Size = 0
   for premise in line.premises {
@@ -261,6 +269,7 @@ pub fn State.stand_by(edit self, line: Line) {
 
 pub fn State.withdraw(edit self, statement: Statement) {
   claim not @holds(statement) and @stands_as_in(old self, except: statement)
+  claim @is_weighed_since(old self)
 
   was = @line_of(statement) else panic("only what stands is withdrawn")
   @standing_weight -= was.weight()

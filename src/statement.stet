@@ -5,6 +5,7 @@ part proofs/statement
 pub const max_word_size = 64
 pub const max_arguments = 8
 pub const max_premises = 16
+pub const max_statement_size = (max_word_size + 1) * (max_arguments + 1)
 
 // A name or a value. It has none of the characters that separate the parts of a line.
 pub type Word = Text where is_word(it)

@@ -26,3 +26,17 @@ proof fn joined_words_split(words: [[u8]]) {
     parts_join(words[..last].join([',']), ',', words[last])
   }
 }
+
+pub proof fn is_short(statement: Statement) {
+  claim statement.size <= max_statement_size
+
+  is_its_parts(statement)
+  joined_words_are_short(arguments_of(statement))
+}
+
+proof fn joined_words_are_short(words: [[u8]]) {
+  require every word in words { word.size <= max_word_size }
+  claim words.size == 0 or words.join([',']).size < (max_word_size + 1) * words.size
+
+  if words.size > 1 { joined_words_are_short(words[..words.size - 1]) }
+}
