@@ -43,8 +43,24 @@ pub History is store.Tables
 
 pub fn History.new() -> History { History {} }
 
+// No row was edited or removed, and each new one is numbered after all that was there.
+pub spec fn History.grew_from(self, before: History) -> Bool {
+  before.last_event <= @last_event
+    and before.last_change <= @last_change
+    and (every number: Int {
+      @events.row(number) == before.events.row(number)
+        or (before.events.row(number) is none and before.last_event < number <= @last_event)
+    })
+    and (every key: (Statement, Int) {
+      @lines.row(key) == before.lines.row(key)
+        or (before.lines.row(key) is none and before.last_change < key.1 <= @last_change)
+    })
+}
+
 // Losses come first, so that a peer never holds both a corrected statement and its replacement.
 pub fn History.record(edit self, cause: Cause, differences: [Difference]) {
+  claim @grew_from(old self)
+
   if differences.is_empty() { return }
   @last_change += 1
   for difference in differences {
@@ -103,8 +119,10 @@ pub fn History.explain(self, event: Event) -> List<Line> {
 // ## For the store's rules
 // In each of these, `before` is a copy from the start of this change.
 
-// No row was edited or removed, and each new one is numbered after all that was there.
+// What `grew_from` says, reading only the rows that changed.
 pub fn History.only_grew(self, before: History) -> Bool {
+  claim if @grew_from(before) { result }
+
   before.last_event <= @last_event
     and before.last_change <= @last_change
     and @events.all_changes(before.events, (number, was, _) => {

@@ -44,6 +44,7 @@ pub fn submit(edit state: State, key: Key, revision: Revision, quotas: Quotas) -
 
   claim if succeeds and is_right(old state) { is_right(state) }
   claim state.is_weighed_since(old state)
+  claim state.history.grew_from((old state).history)
 
   known = state.revisions.get(key)
   verdict = assertion.judge(known, revision)
@@ -86,6 +87,7 @@ pub fn configure(edit state: State, rules: Map<Word, Rule>, quotas: Quotas) {
 
   claim if succeeds and is_right(old state) { is_right(state) }
   claim state.is_weighed_since(old state)
+  claim state.history.grew_from((old state).history)
 
   saved = state.rulebook.all().to_map()
   if saved == rules { return }

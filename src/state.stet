@@ -147,7 +147,8 @@ pub State is saved_state.Stored {
     kept_weight = tx.keeps_rule("the weight is the sum of what stands", weight_adds_up)
     proved require kept_weight
 
-    tx.guard_rule("the history only grows", after.history.only_grew(before.history))
+    kept_history = tx.keeps_rule("the history only grows", after.history.only_grew(before.history))
+    proved require kept_history
 
     // Each new row of the history is true, and none is there twice. So if there are as many as
     // there should be, none is missing.
@@ -279,6 +280,8 @@ pub fn State.withdraw(edit self, statement: Statement) {
 // Adds to the history how what stands differs from `before`, a copy from the start of this change.
 // So a statement that was withdrawn and then derived again is neither lost nor gained.
 pub fn State.record_since(edit self, before: State, cause: Cause) {
+  claim @history.grew_from((old self).history)
+
   var differences = List<Difference>()
   _ = @standing.all_changes(before.standing, (statement, was, now) => {
     if was?.line != now?.line {
