@@ -111,8 +111,7 @@ pub fn History.explain(self, event: Event) -> List<Line> {
 
   line.explain(event.statement, statement => {
     var earlier = @lines.all().under(statement).through((statement, as_of)).reversed()
-    latest = earlier.next() else panic("a line is recorded for whatever stands")
-    latest.value()
+    earlier.next()?.value()
   })
 }
 

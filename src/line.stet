@@ -77,11 +77,51 @@ fn yield_premises(
 
 // Returns the statement's line, and then one for everything that it rests on, down to the original
 // facts. A statement appears once, however many others rest on it.
-pub fn explain(statement: Statement, line_of: fn(Statement) -> Line) -> List<Line> {
-  var lines: List<Line> = [line_of(statement)], seen = Set.of([statement]), next = 0
+pub fn explain(statement: Statement, line_of: fn(Statement) -> Line?) -> List<Line> {
+  claim result.size > 0 and line_of(statement) == result[0]
+  claim every found in result {
+    any asked: Statement { line_of(asked) == found }
+  }
+
+  claim every found in result {
+    every premise in found.premises {
+      any below in result { line_of(premise) == below }
+    }
+  }
+
+  first = line_of(statement) else panic("only what stands is explained")
+  var lines: List<Line> = [first], seen = Set.of([statement]), next = 0
   while next < lines.size {
-    for premise in copy lines[next].premises {
-      if seen.add(premise) { lines.push(line_of(premise)) }
+    invariant lines.size > 0 and line_of(statement) == lines[0] and 0 <= next <= lines.size
+    invariant every found in lines {
+      any asked in seen { line_of(asked) == found }
+    }
+
+    invariant every asked in seen {
+      any found in lines { line_of(asked) == found }
+    }
+
+    invariant every found in lines[..next] {
+      every premise in found.premises { seen.has(premise) }
+    }
+
+    spec earlier = lines
+    spec seen_earlier = seen
+    premises = copy lines[next].premises
+    for at, premise in premises {
+      invariant lines.size >= earlier.size and lines[..earlier.size] == earlier
+      invariant seen.has_all(seen_earlier) and every done in premises[..at] { seen.has(done) }
+      invariant every found in lines {
+        any asked in seen { line_of(asked) == found }
+      }
+
+      invariant every asked in seen {
+        any found in lines { line_of(asked) == found }
+      }
+
+      if seen.add(premise) {
+        lines.push(line_of(premise) else panic("its premises stand too"))
+      }
     }
 
     next += 1

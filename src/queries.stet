@@ -2,6 +2,7 @@
 import ./history { Cause, EventNumber, History }
 import ./line { Line }
 import ./live_lines { LiveLines }
+import ./meaning { is_grounded, is_live }
 import ./protocol { Query }
 import ./refusal { Refusal }
 import ./state { State }
@@ -21,11 +22,23 @@ pub fn answer(state: State, query: Query, limits: PageLimits) -> Text {
 
 fn why(state: State, statement: Statement) -> Text {
   if not state.stands(statement) { return "OK unsupported" }
-  lines = line.explain(
-    statement,
-    premise => state.line_of(premise) else panic("the premises of what stands also stand"),
-  )
-  "{written(lines)}OK stands"
+  "{written(explanation(state, statement))}OK stands"
+}
+
+fn explanation(state: State, statement: Statement) -> List<Line> {
+  claim if is_grounded(state) { result.first()?.statement == statement }
+
+  // Each line is true now, and each of its premises has a line that's lower down. So following
+  // them can only end at original facts.
+  claim every found in result {
+    if is_grounded(state) {
+      is_live(state, found)
+        and state.line_of(found.statement) == found
+        and every premise in found.premises { support.has_line_for(result, premise) }
+    }
+  }
+
+  line.explain(statement, asked => state.line_of(asked))
 }
 
 // A line is an echo if one of its premises stands only because the statement itself does.
