@@ -32,7 +32,7 @@ pub spec fn is_line_of(
 }
 
 // Current lines lead from the statement to lines that have no premises, in at most `steps` steps.
-// The rules file allows no rule without a premise, so those are original facts.
+// Those are original facts, since rule.parse_file gives every rule a premise.
 pub spec fn is_supported(state: State, statement: Statement, steps: Int) -> Bool {
   decreases steps
 

@@ -110,6 +110,11 @@ pub InvalidRule is Shown {
 
 // Returns the rules by name. A `#` begins a comment.
 pub fn parse_file(text: Str) -> Map<Word, Rule> {
+  // A rule with no premises would let a conclusion stand without any original fact.
+  claim if succeeds {
+    every _, rule in result { rule.premises.size > 0 }
+  }
+
   var rules = Map<Word, Rule>()
   for index, line in text.lines() {
     (code, _) = line.cut('#')
@@ -126,8 +131,6 @@ pub fn parse_file(text: Str) -> Map<Word, Rule> {
 
 fn parse_rule(line: Str) -> (Word, Rule) {
   words = line.words().list()
-
-  // A rule with no premises would let a conclusion stand without any original fact.
   [label, first, "IF", _, ..] = words[..] else fail Mistake.malformed
   name = parse_word(label.strip_suffix(":") else fail Mistake.malformed)
   conclusion = parse_pattern(first)
