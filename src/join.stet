@@ -64,9 +64,6 @@ pub fn Search.next_match(edit self) -> Bindings? {
   }
 
   loop {
-    invariant identical(@state, old @state)
-    invariant every values: Bindings { @leads_to(values) == (old self).leads_to(values) }
-
     partial = try @next_partial()
     if partial.patterns.is_empty() { return partial.bindings }
     @go_on_from(partial)
@@ -98,7 +95,6 @@ pub fn Search.next_new_conclusion(edit self, conclusion: Pattern) -> Bindings? {
   }
 
   loop {
-    invariant identical(@state, old @state)
     invariant every values: Bindings {
       if @leads_to(values) { (old self).leads_to(values) }
     }
@@ -138,7 +134,6 @@ fn Search.next_partial(edit self) -> Partial? {
 
   if @ready.take() is some(partial) { return partial }
   while @choices.pop() is some(last) {
-    invariant identical(@state, old @state) and @ready is none
     invariant every values: Bindings { @leads_to(values) == (old self).leads_to(values) }
 
     var choice = last

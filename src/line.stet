@@ -150,7 +150,7 @@ pub fn premise_weight(statement: Statement, premises: Premises) -> Size {
   claim result <= 10_000 * premises.size
 
   proof is_short(statement)
-  prove every premise in premises { premise.size <= max_statement_size } by { is_short(premise) }
+  prove every premise in premises { premise.size <= max_statement_size }
   premises.sum(premise => 500 + 10 * premise.size + 6 * statement.size)
 }
 

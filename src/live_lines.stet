@@ -79,7 +79,6 @@ pub fn LiveLines.next(edit self) -> Line? {
   }
 
   while @asserted.next() is some(row) {
-    invariant identical(@state, old @state) and @statement == old @statement
     invariant every line: Line {
       if (old self).leads_to(line) { @leads_to(line) }
     }
@@ -89,8 +88,6 @@ pub fn LiveLines.next(edit self) -> Line? {
   }
 
   loop {
-    invariant identical(@state, old @state) and @statement == old @statement
-    invariant every key: Key { not @asserted.rows_left().has(key) }
     invariant every line: Line {
       if (old self).leads_to(line) { @leads_to(line) }
     }
@@ -112,6 +109,15 @@ fn begin_deriving(state: State, statement: Statement, name: Word, applied: Rule)
   claim every line: Line {
     if line.statement == statement and line.source == :derived(name) and is_live(state, line) {
       result is some(deriving) and deriving.leads_to(line)
+    }
+  }
+
+  // A live line has values that make the rule's conclusion this statement, and its premises stand.
+  prove every line: Line {
+    if line.statement == statement and line.source == :derived(name) and is_live(state, line) {
+      any values: Bindings {
+        line.is_instance(applied, values) and join.all_stand(state, applied.premises, values)
+      }
     }
   }
 

@@ -54,7 +54,6 @@ pub fn Newcomers.add_consequences(edit self, state: State, premise: Statement) {
   }
 
   for row in state.revisions.all_with_key(it => it.premise, premise) {
-    invariant @grew_from(old self, state)
     invariant every other: Line {
       if is_live(state, other)
           and other.premises.has(premise)
@@ -69,7 +68,6 @@ pub fn Newcomers.add_consequences(edit self, state: State, premise: Statement) {
 
   rules = state.rulebook.all().to_list()
   for at, (name, applied) in rules {
-    invariant @grew_from(old self, state)
     invariant every other: Line {
       if is_live(state, other) and other.premises.has(premise) {
         @covers(state, other.statement)
@@ -123,7 +121,6 @@ fn Newcomers.add_conclusions_from(
   }
 
   for at, pattern in applied.premises {
-    invariant @grew_from(old self, state)
     invariant every done in applied.premises[..at] {
       every values: Bindings {
         if done.gives(values, premise) { @covers_conclusion(state, applied, values) }
@@ -228,14 +225,11 @@ pub fn with_dependents(state: State, statements: [Statement]) -> Set<Statement> 
 
   var found = Set.of(statements), to_visit = copy statements
   while to_visit.pop() is some(premise) {
-    invariant every statement in statements { found.has(statement) }
-    invariant every statement in found { statements.has(statement) or state.holds(statement) }
     invariant has_its_dependents(state, found, except: to_visit)
 
     dependents = state.standing.all_with_key(it => it.premise, premise).keys()
     for at, dependent in dependents {
       invariant every statement in statements { found.has(statement) }
-      invariant every statement in found { statements.has(statement) or state.holds(statement) }
       invariant has_its_dependents(state, found, except: to_visit + [premise])
       invariant every done in dependents[..at] { found.has(done) }
 

@@ -29,9 +29,7 @@ pub proof fn gives_just_one(
   about pattern.gives(bindings, one), pattern.gives(bindings, other)
   claim if pattern.gives(bindings, one) and pattern.gives(bindings, other) { one == other }
 
+  // The pattern fixes their parts, and a statement has just one spelling.
   statement.is_its_parts(one)
   statement.is_its_parts(other)
-  prove if pattern.gives(bindings, one) and pattern.gives(bindings, other) {
-    arguments_of(one) == arguments_of(other)
-  }
 }

@@ -10,27 +10,11 @@ proof fn spelling_keeps_parts(predicate: [u8], arguments: [[u8]]) {
   require every argument in arguments { not argument.has(',') }
   claim predicate_of(spelled(predicate, arguments)) == predicate
   claim arguments_of(spelled(predicate, arguments)) == arguments
-
-  joined_words_split(arguments)
-}
-
-proof fn joined_words_split(words: [[u8]]) {
-  require words.size > 0, every word in words { not word.has(',') }
-  claim words.join([',']).parts(',') == words
-
-  last = words.size - 1
-  if last == 0 {
-    parts_one(words[0], ',')
-  } else {
-    joined_words_split(words[..last])
-    parts_join(words[..last].join([',']), ',', words[last])
-  }
 }
 
 pub proof fn is_short(statement: Statement) {
   claim statement.size <= max_statement_size
 
-  is_its_parts(statement)
   joined_words_are_short(arguments_of(statement))
 }
 
