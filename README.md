@@ -88,20 +88,47 @@ with nothing changed, and the portal needs more memory.
 
 ## How sure it is
 
-**Proved:**
+**Proved,** for every write and every change of rules:
+- A statement stands just when some chain of current assertions and rules leads from it to original
+  facts. So nothing stands without support, nothing with support is left out, and statements that
+  only echo each other are withdrawn together. [src/meaning.stet](src/meaning.stet) has the exact
+  words.
 - Under one id, a lower version never replaces a higher one, and only a higher version undoes a
-  retraction. That covers every write to the store.
+  retraction.
 - A message that isn't refused is applied just when it's later than the one that's known, and
-  otherwise changes nothing. It touches no other id of any agency. No quota refuses the retraction
-  of a known id. That the agency is the one that signed in is only tested.
-- Given the lines of the statements that a retraction puts in doubt, the search for survivors finds
-  every one that some chain supports, and none that only a circle does. Finding those statements and
-  their lines is only tested.
+  otherwise changes nothing. It touches no other id of any agency.
+- Only a peer's request changes an assertion, and only under the name that its token belongs to. A
+  connection signs in once.
+- No quota refuses the retraction of a known id, and the retraction of a current assertion tells the
+  store to take it even when it's full.
+- The weight that the quota is measured by is the sum of the weights of what stands.
+- Nothing in the history is ever edited or removed, and what's added is numbered after all the rest.
 
-**Checked on every write,** which isn't saved otherwise: each statement that stands has a line whose
-premises stand, those lines form no circle, and none is an assertion that has ended.
+It's also proved that the lines found for `WHY` begin with the statement, are all true now, and have
+one for each premise, down to original facts.
 
-**Only tested:** that everything with support does stand, matching rules, events, explanations and
-the protocol. They're compared with a slow model, over random messages and changes of rules.
-Simulations cover races, crashes, power failures and disk faults. test/load.py runs the built portal
-at size, and test/full.py with its memory full.
+**Where the proofs stop.** They begin at a request or a rule that has been parsed, and end before
+the reply is written. They take the library's word for its tables, its saving and its check of a
+token. They're about calls that finish, so they don't rule out a panic or running out of memory,
+which saves nothing. They follow a store from when it's empty, and nothing checks afresh the data
+that an earlier release saved.
+
+**Checked on every write,** which isn't saved otherwise:
+- A change's events are just the difference in what stands, each once, with the losses first and
+  with a request or change of rules that it really had as their cause.
+- The history gets each line that a statement comes to stand by, and no other.
+- What's proved of versions, the weight and the history is checked again. So is that each statement
+  that stands has a line whose premises stand, that those lines form no circle, and that each is a
+  current assertion or an instance of a rule as it reads now. That nothing with support is left out
+  is only proved, since to check it would mean deriving everything twice.
+
+**Only tested:**
+- Reading the history for `COLLECT`: its cursors, pages, predicates and explanations.
+- What `SUPPORT` lists, and which lines it calls echoes.
+- Parsing requests and rules, writing replies, and that a valid assertion is accepted until a quota
+  is reached.
+- That what's confirmed survives. Simulations cover races, crashes, power failures and disk faults.
+- That enough memory is kept free for a retraction. test/full.py tries that on the built portal with
+  its memory full, and test/load.py runs it at size.
+
+The portal's replies are also compared with a slow model, over random messages and changes of rules.
