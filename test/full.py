@@ -91,6 +91,27 @@ def check_spare_lines(name, arguments, count):
         stop()
 
 
+def check_many_lines():
+    """A rule gives each of 5,000 conclusions 300 lines, which all need one statement."""
+    shutil.rmtree("data", ignore_errors=True)
+    start("r: discount(?home) IF lives_in(?home,?area) cold(?area) supplies(?firm,?area)")
+    try:
+        homes = [f"ASSERT h{i} 1 lives_in(h{i},north)" for i in range(5_000)]
+        firms = [f"ASSERT f{i} 1 supplies(f{i},north)" for i in range(300)]
+        apply_from_many("registry", homes + firms)
+        peer = Peer()
+        peer.apply("ASSERT weather 1 cold(north)")
+        peer.apply("ASSERT word 1 cold(north) BECAUSE discount(h0)")
+
+        support = peer.ask("SUPPORT cold(north)")
+        assert [line.split()[0] for line in support] == ["INDEPENDENT", "ECHO", "OK"]
+        timed("many lines, withdrawn", lambda: peer.apply("RETRACT weather 1"))
+        assert peer.ask("WHY discount(h0)") == ["OK unsupported"]
+    finally:
+        stop()
+
+
+check_many_lines()
 check("short", "1", 1)
 check("many-valued", ",".join("12345678"), 1)
 check("many-sided", ",".join("12345678"), 16)
