@@ -1,0 +1,43 @@
+// Tries the estimate of the memory that a retraction takes, on rules of many shapes.
+import random
+import tasks
+import ./portal { Portal }
+import ./revise { Quotas }
+
+// Any request may take this much, however little stands.
+const fixed_cost = 512 << 10
+
+// Each conclusion rests on hub(1), and has a line for each value of the variables that it lacks.
+fn draw_rule(edit rng: random.Rng) -> Text {
+  conclusion = ["c(1)", "c(?x)", "c(?y)", "a(?x)", "hub(1)"][rng.below(5)]
+  var premises: List<Text> = ["hub(1)", "a(?x)", "b(?y)"]
+  if rng.below(2) == 0 {
+    premises.push(["a(?z)", "b(?z)", "c(?z)", "c(?x)"][rng.below(4)])
+  }
+
+  rng.shuffle(edit premises)
+  "{conclusion} IF {premises.join(" ")}"
+}
+
+test "a retraction fits in the reserve, and so does asking what it would withdraw" (seed: u64) {
+  set_time_limit(120s)
+  var rng = random.new(seed), portal = Portal {}
+  portal.configure("p: {draw_rule(edit rng)}\nq: {draw_rule(edit rng)}")
+  for i in 0..20 {
+    portal.apply("tax", ["ASSERT a{i} 1 a({i})", "ASSERT b{i} 1 b({i})"])
+  }
+
+  portal.apply("tax", ["ASSERT hub 1 hub(1)", "ASSERT echo 1 hub(1) BECAUSE c(1)"])
+  if rng.below(2) == 0 { portal.apply("tax", ["ASSERT spare 1 hub(1) BECAUSE b(0)"]) }
+
+  // No smaller quota would have let all this stand.
+  reserve = Quotas { standing_weight: portal.state.standing_weight }.reserve(portal.state)
+  for request in ["RETRACT hub 1", "SUPPORT hub(1)"] {
+    reply = tasks.isolated(limits: tasks.Limits { memory: reserve + fixed_cost }, () => {
+      var limited = Portal { state: copy portal.state }
+      limited.send("tax", request)
+    })
+
+    expect reply.lines().last()?.starts_with("OK") == true
+  }
+}
