@@ -79,12 +79,13 @@ for a different assertion), `full` (a quota), `ahead` (the cursor is past the la
 
 An agency may use a million ids. About 800,000 short statements may stand, or 50,000 for each GB of
 memory (`STET_MEMORY`) if that's fewer. A change and all that follows from it are saved as one, and
-other writes wait meanwhile, which is 16 seconds to withdraw 800,000 statements.
+other writes wait meanwhile, which is about 20 seconds to withdraw 600,000 statements, or 35 if they
+all have to be derived again by a longer chain.
 
 A fifth of the memory is kept free so that any retraction fits, and 1 to 20 KB more for each premise
 of an assertion, depending on its length. That's an estimate, and rules that give each conclusion
-very many lines, or far longer ones than it stands by, can exceed it. The connection is then reset
-with nothing changed, and the portal needs more memory.
+far longer lines than it stands by can exceed it. The connection is then reset with nothing changed,
+and the portal needs more memory.
 
 ## How sure it is
 

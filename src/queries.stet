@@ -5,9 +5,9 @@ import ./live_lines { LiveLines }
 import ./meaning { is_grounded, is_live }
 import ./protocol { Query }
 import ./refusal { Refusal }
+import ./revise
 import ./state { State }
 import ./statement { Statement, Word }
-import ./support
 
 // A page of events or lines ends once it reaches either limit. An explanation is never cut short.
 pub data PageLimits { items: Size = 1_000, bytes: Size = 256 << 10 }
@@ -34,7 +34,9 @@ fn explanation(state: State, statement: Statement) -> List<Line> {
     if is_grounded(state) {
       is_live(state, found)
         and state.line_of(found.statement) == found
-        and every premise in found.premises { support.has_line_for(result, premise) }
+        and every premise in found.premises {
+          any below in result { below.statement == premise }
+        }
     }
   }
 
@@ -55,8 +57,10 @@ fn list_support(state: State, statement: Statement, skip: Int, limits: PageLimit
     }
   }
 
-  are_all_facts = lines.all(found => found.premises.is_empty())
-  falling = if are_all_facts { Set<Statement>() } else { support.falling_with(state, statement) }
+  var premises = Set<Statement>()
+  for found in lines { premises.extend(found.premises) }
+
+  falling = revise.falling_with(state, statement, premises)
 
   var page = ""
   for found in lines {

@@ -30,6 +30,12 @@ pub fn Quotas.for_memory(limit: Int?) -> Quotas {
 // Saving a new line takes about twice its weight.
 pub fn Quotas.reserve(self, state: State) -> Int { @standing_weight + 2 * state.premise_weight() }
 
+// A retraction or a smaller limit may have left too much standing. A change that adds no more
+// weight is still allowed then.
+fn Quotas.max_weight_after(self, before: State) -> Int {
+  max(@standing_weight, before.standing_weight)
+}
+
 pub fn submit(edit state: State, key: Key, revision: Revision, quotas: Quotas) -> Verdict {
   // No other assertion is touched, so nor is another agency's.
   claim state.revisions.differs_only_at((old state).revisions, key)
@@ -41,6 +47,11 @@ pub fn submit(edit state: State, key: Key, revision: Revision, quotas: Quotas) -
 
   // No quota keeps an agency from retracting what it has asserted.
   claim if previous is not none and revision.assertion is none { succeeds }
+
+  // No assertion or correction takes what stands over its quota, or further over.
+  claim if succeeds and revision.assertion is not none {
+    state.standing_weight <= max(quotas.standing_weight, (old state).standing_weight)
+  }
 
   claim if succeeds and is_right(old state) { is_right(state) }
   claim state.is_weighed_since(old state)
@@ -60,17 +71,21 @@ pub fn submit(edit state: State, key: Key, revision: Revision, quotas: Quotas) -
 
   before = copy state
   state.put_revision(key, revision)
+  var withdrawn = Set<Statement>()
   if known is some(earlier) and line.of_revision(key, earlier) is some(ended) {
     // If the statement stands by another line, nothing depends on this one.
-    if state.line_of(ended.statement) == ended { reconsider(edit state, [ended.statement]) }
+    if state.line_of(ended.statement) == ended {
+      withdrawn = move_or_withdraw(edit state, ended.statement)
+    }
   }
 
-  if line.of_revision(key, revision) is some(begun) {
-    var newcomers = Newcomers(room_left(state, quotas))
-    newcomers.add_if_live(state, begun)
-    derive(edit state, newcomers, quotas)
-  }
+  max_weight = if revision.assertion is none { none } else { quotas.max_weight_after(before) }
+  var newcomers = Newcomers(room_left(state, max_weight))
+  newcomers.add_supported(state, withdrawn)
+  if line.of_revision(key, revision) is some(begun) { newcomers.add_if_live(state, begun) }
 
+  prove if is_right(before) { is_right_but_for(state, newcomers) }
+  derive(edit state, newcomers, max_weight)
   state.record_since(before, match revision.assertion {
     some(_) => :asserted(key, revision.version)
     none => :retracted(key, revision.version)
@@ -118,55 +133,76 @@ pub fn configure(edit state: State, rules: Map<Word, Rule>, quotas: Quotas) {
         and if is_current(before, other) { ended.has(name) } else { begun.has(name) })
   }
 
-  reconsider(edit state, support.derived_by(state, ended))
+  withdrawn = withdraw_with_dependents(edit state, support.derived_by(state, ended))
 
-  var newcomers = Newcomers(room_left(state, quotas))
+  max_weight = if begun.is_empty() { none } else { quotas.max_weight_after(before) }
+  var newcomers = Newcomers(room_left(state, max_weight))
+  newcomers.add_supported(state, withdrawn)
+  spec returning = newcomers
   for at, name in begun {
-    invariant newcomers.are_for(state)
+    invariant newcomers.grew_from(returning, state)
     invariant every done in begun[..at] { newcomers.covers_rule(state, done) }
 
     newcomers.add_rule(state, name)
   }
 
   prove if is_right(before) { is_right_but_for(state, newcomers) }
-  derive(edit state, newcomers, quotas)
+  derive(edit state, newcomers, max_weight)
   state.record_since(before, :rules)
 }
 
-fn room_left(state: State, quotas: Quotas) -> Int { quotas.standing_weight - state.standing_weight }
+// Returns those of `others` that would be withdrawn if this statement had no lines at all.
+pub fn falling_with(state: State, statement: Statement, others: Set<Statement>) -> Set<Statement> {
+  if others.is_empty() or not state.stands(statement) { return Set() }
+  if not support.with_dependents(state, [statement]).has_any(others) { return Set() }
 
-// These statements have lost the lines that they stood by. Each of them, and each that depends on
-// one, either gets a line that's still grounded or is withdrawn.
-fn reconsider(edit state: State, unsupported: [Statement]) {
+  var draft = copy state
+
+  // allow(lost-edit): this is a dry run
+  withdrawn = withdraw_with_dependents(edit draft, [statement])
+  var round = Newcomers(none)
+  round.add_supported(draft, withdrawn)
+  loop {
+    invariant round.are_for(draft)
+
+    round.leave_out(statement)
+    if round.lines.is_empty() { return others.filter(other => not draft.stands(other)) }
+
+    round = admit(edit draft, round, none)
+  }
+}
+
+fn room_left(state: State, max_weight: Int?) -> Int? { (try max_weight) - state.standing_weight }
+
+// The statement has lost the line that it stood by. Returns what had to be withdrawn for that.
+fn move_or_withdraw(edit state: State, statement: Statement) -> Set<Statement> {
+  proved require state.holds(statement)
+  claim state.is_weighed_since(old state)
+  claim if is_grounded_but_for(old state, [statement]) { is_grounded(state) }
+  claim every other: Statement {
+    state.holds(other) == ((old state).holds(other) and not result.has(other))
+  }
+
+  spare = support.lower_line(state, statement)
+    else return withdraw_with_dependents(edit state, [statement])
+  state.stand_by(spare)
+  Set()
+}
+
+// Withdraws these statements and all that depend on them, and returns them all. The caller then
+// derives afresh those that have other support. They can't vouch for each other meanwhile, which
+// is how a circle falls. Nor is a line that needs one of them ever looked at, and a rule may have
+// far more of those than would fit in memory.
+fn withdraw_with_dependents(edit state: State, unsupported: [Statement]) -> Set<Statement> {
   proved require every statement in unsupported { state.holds(statement) }
   claim state.is_weighed_since(old state)
   claim if is_grounded_but_for(old state, unsupported) { is_grounded(state) }
-  claim every statement: Statement {
-    if state.holds(statement) { (old state).holds(statement) }
-  }
-
-  // Nothing is withdrawn that still has a live line.
-  claim every other: Line {
-    if is_live(state, other) and (old state).holds(other.statement) { state.holds(other.statement) }
+  claim every other: Statement {
+    state.holds(other) == ((old state).holds(other) and not result.has(other))
   }
 
   spec was_grounded = is_grounded_but_for(state, unsupported)
-  var doubted = support.with_dependents(state, unsupported)
-  spec at_first = doubted
-  survivors = support.survivors(state, doubted)
-  for at, survivor in survivors {
-    invariant every statement: Statement { state.holds(statement) == (old state).holds(statement) }
-    invariant every statement: Statement {
-      doubted.has(statement)
-        == (at_first.has(statement) and not support.has_line_for(survivors[..at], statement))
-    }
-
-    invariant if was_grounded { is_grounded_without(state, doubted) }
-
-    doubted.swap_remove(survivor.statement)
-    state.stand_by(survivor)
-  }
-
+  doubted = support.with_dependents(state, unsupported)
   for statement in doubted {
     invariant every other: Statement {
       state.holds(other)
@@ -177,6 +213,8 @@ fn reconsider(edit state: State, unsupported: [Statement]) {
 
     state.withdraw(statement)
   }
+
+  doubted
 }
 
 // All that's wrong with what stands is that these statements' lines have ended.
@@ -201,10 +239,11 @@ spec fn is_grounded_without(state: State, doubted: Set<Statement>) -> Bool {
 }
 
 // Makes the newcomers stand, and then whatever follows from them, a round at a time.
-fn derive(edit state: State, take first: Newcomers, quotas: Quotas) {
+fn derive(edit state: State, take first: Newcomers, max_weight: Int?) {
   proved require first.are_for(state)
   claim if succeeds and is_right_but_for(old state, first) { is_right(state) }
   claim state.is_weighed_since(old state)
+  claim if max_weight is some(limit) { fails or state.standing_weight <= limit } else { succeeds }
 
   spec was_right = is_right_but_for(state, first)
   var round = first
@@ -212,34 +251,48 @@ fn derive(edit state: State, take first: Newcomers, quotas: Quotas) {
     invariant round.are_for(state)
     invariant if was_right { is_right_but_for(state, round) }
 
-    spec earlier = state
-    for _, found in round.lines {
-      invariant every statement: Statement {
-        state.holds(statement)
-          == (earlier.holds(statement) or (round.lines.has(statement) and not _rest.has(statement)))
-      }
+    round = admit(edit state, round, max_weight)
+  }
 
-      invariant if was_right { is_grounded(state) }
+  // A statement may also have moved to a heavier line.
+  if max_weight is some(limit) and state.standing_weight > limit { fail Refusal.full }
+}
 
-      state.stand_by(found)
+// Makes one round of newcomers stand, and returns the next.
+fn admit(edit state: State, round: Newcomers, max_weight: Int?) -> Newcomers {
+  proved require round.are_for(state)
+  claim if succeeds { result.are_for(state) }
+  claim if succeeds and is_right_but_for(old state, round) { is_right_but_for(state, result) }
+  claim state.is_weighed_since(old state)
+  claim if max_weight is none { succeeds }
+
+  for _, found in round.lines {
+    invariant every statement: Statement {
+      state.holds(statement)
+        == ((old state).holds(statement)
+          or (round.lines.has(statement) and not _rest.has(statement)))
     }
 
-    var next = Newcomers(room_left(state, quotas))
-    for statement, _ in round.lines {
-      invariant next.are_for(state)
-      invariant every other: Line {
-        every premise in other.premises {
-          if is_live(state, other) and round.lines.has(premise) and not _rest.has(premise) {
-            next.covers(state, other.statement)
-          }
+    invariant if is_grounded(old state) { is_grounded(state) }
+
+    state.stand_by(found)
+  }
+
+  var next = Newcomers(room_left(state, max_weight))
+  for statement, _ in round.lines {
+    invariant next.are_for(state) and (next.room is none) == (max_weight is none)
+    invariant every other: Line {
+      every premise in other.premises {
+        if is_live(state, other) and round.lines.has(premise) and not _rest.has(premise) {
+          next.covers(state, other.statement)
         }
       }
-
-      next.add_consequences(state, statement)
     }
 
-    round = next
+    next.add_consequences(state, statement)
   }
+
+  next
 }
 
 // All that's wrong is that the newcomers don't stand yet.

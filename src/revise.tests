@@ -79,6 +79,15 @@ test "a retraction is applied even when too much stands, and frees its room" {
   expect portal.state.standing_weight == 0
 }
 
+test "when too much stands, a correction is applied unless it adds weight" {
+  var portal = Portal {}
+  portal.apply("tax", ["ASSERT 1 1 a(x)", "ASSERT 2 1 b(x) BECAUSE a(x)", "ASSERT 3 1 c(x)"])
+  portal.quotas = room_for(0)
+  portal.apply("tax", ["ASSERT 1 2 a(x)", "ASSERT 3 2 c(y)"])
+  expect portal.send("tax", "ASSERT 2 2 b(x) BECAUSE a(x) c(y)") == "ERR full"
+  expect portal.standing() == "a(x) b(x) c(y)"
+}
+
 test "with no spare memory, only a retraction of a known id is applied" {
   var portal = Portal {}
   portal.apply("tax", ["ASSERT 1 1 a(x)"])

@@ -233,6 +233,13 @@ pub fn State.all_stand(self, statements: [Statement]) -> Bool {
   statements.all(statement => @stands(statement))
 }
 
+// Returns whether both stand, and the first has the lesser depth.
+pub fn State.is_lower(self, statement: Statement, than: Statement) -> Bool {
+  @standing.get(statement) is some(below)
+    and @standing.get(than) is some(above)
+    and below.depth < above.depth
+}
+
 // Returns the line that a statement stands by, or none if it doesn't stand.
 pub fn State.line_of(self, statement: Statement) -> Line? { @standing.get(statement)?.line }
 
@@ -251,6 +258,11 @@ pub fn State.stand_by(edit self, line: Line) {
     and every premise in line.premises {
       (old self).standing.row(premise) is some(below) and below.depth < row.depth
     }
+
+  // It's no deeper than it has to be.
+  claim @standing.row(line.statement) is some(row)
+    and (row.depth == 0
+      or any premise in line.premises { (old self).standing.row(premise)?.depth == row.depth - 1 })
 
   claim @stands_as_in(old self, except: line.statement)
   claim @is_weighed_since(old self)

@@ -1,5 +1,4 @@
-// Finds lines of support, and works out what survives the loss of some. Nothing here edits.
-import ./grounding { Step }
+// Finds lines of support, and what depends on them. Nothing here edits.
 import ./join { Search }
 import ./line { Line }
 import ./live_lines { LiveLines }
@@ -12,8 +11,9 @@ import ./statement { Statement, Word }
 // ## Gaining support
 
 // A live line for each of some statements that don't stand yet. A rule can multiply statements, so
-// the search for them fails as soon as they weigh more than there's room for.
-pub type Newcomers { room: Int, pub readonly lines: Map<Statement, Line> = Map() }
+// the search for them fails as soon as they weigh more than there's room for. A room of none is
+// unlimited.
+pub type Newcomers { pub readonly room: Int?, pub readonly lines: Map<Statement, Line> = Map() }
 
 // Each is live, and none stands yet.
 pub spec fn Newcomers.are_for(self, state: State) -> Bool {
@@ -31,22 +31,50 @@ pub spec fn Newcomers.covers(self, state: State, statement: Statement) -> Bool {
 pub spec fn Newcomers.grew_from(self, earlier: Newcomers, state: State) -> Bool {
   (every statement, _ in earlier.lines { @lines.has(statement) })
     and (not earlier.are_for(state) or @are_for(state))
+    and (@room is none) == (earlier.room is none)
 }
 
-pub fn Newcomers.new(room: Int) -> Newcomers { Newcomers { room } }
+pub fn Newcomers.new(room: Int?) -> Newcomers { Newcomers { room } }
 
 pub fn Newcomers.add_if_live(edit self, state: State, found: Line) {
   proved require is_current(state, found)
   claim @grew_from(old self, state)
+  claim if @room is none { succeeds }
   claim if succeeds and is_live(state, found) { @covers(state, found.statement) }
 
   if state.stands(found.statement) or not state.all_stand(found.premises) { return }
   @add(found)
 }
 
+// Adds each of these statements that has a live line.
+pub fn Newcomers.add_supported(edit self, state: State, statements: Set<Statement>) {
+  claim @grew_from(old self, state)
+  claim if @room is none { succeeds }
+  claim every other: Line {
+    if succeeds and is_live(state, other) and statements.has(other.statement) {
+      @covers(state, other.statement)
+    }
+  }
+
+  for statement in statements {
+    invariant @grew_from(old self, state)
+    invariant every other: Line {
+      if is_live(state, other) and statements.has(other.statement) {
+        _rest.has(other.statement) or @covers(state, other.statement)
+      }
+    }
+
+    var live = LiveLines(state, statement)
+    if live.next() is some(found) { @add_if_live(state, found) }
+  }
+}
+
+pub fn Newcomers.leave_out(edit self, statement: Statement) { @lines.swap_remove(statement) }
+
 // Adds what follows directly from a statement that has begun to stand.
 pub fn Newcomers.add_consequences(edit self, state: State, premise: Statement) {
   claim @grew_from(old self, state)
+  claim if @room is none { succeeds }
   claim every other: Line {
     if succeeds and is_live(state, other) and other.premises.has(premise) {
       @covers(state, other.statement)
@@ -82,6 +110,7 @@ pub fn Newcomers.add_consequences(edit self, state: State, premise: Statement) {
 // Adds all that follows directly from a rule that's new in the rulebook.
 pub fn Newcomers.add_rule(edit self, state: State, name: Word) {
   claim @grew_from(old self, state)
+  claim if @room is none { succeeds }
   claim if succeeds { @covers_rule(state, name) }
 
   applied = state.rulebook.get(name) else panic("the rule has been saved")
@@ -111,6 +140,7 @@ fn Newcomers.add_conclusions_from(
 ) {
   proved require state.rulebook.row(name) == applied
   claim @grew_from(old self, state)
+  claim if @room is none { succeeds }
   claim every other: Line {
     if succeeds
         and is_live(state, other)
@@ -161,6 +191,7 @@ fn Newcomers.add_conclusions(
 ) {
   proved require state.rulebook.row(name) == applied
   claim @grew_from(old self, state)
+  claim if @room is none { succeeds }
   claim every values: Bindings {
     if succeeds and extends(values, bindings) { @covers_conclusion(state, applied, values) }
   }
@@ -184,9 +215,12 @@ fn Newcomers.add_conclusions(
 
 fn Newcomers.add(edit self, found: Line) {
   if @lines.has(found.statement) { return }
-  @room -= found.weight()
+  if @room is some(room) {
+    if found.weight() > room { fail Refusal.full }
+    @room = room - found.weight()
+  }
+
   @lines[found.statement] = found
-  if @room < 0 { fail Refusal.full }
 }
 
 // ## Losing support
@@ -249,92 +283,25 @@ pub spec fn has_its_dependents(state: State, members: Set<Statement>, except: [S
   }
 }
 
-pub spec fn has_line_for(lines: [Line], statement: Statement) -> Bool {
-  any found in lines { found.statement == statement }
-}
+// A rule may give a statement very many lines, and `lower_line` is only a shortcut.
+const max_lines_tried = 100
 
-// Returns a line for each doubted statement that's still grounded, with premises before what rests
-// on them. Doubted statements can't vouch for each other, which is how a circle falls.
-// The statement in `without` is taken to have no lines at all.
-pub fn survivors(state: State, doubted: Set<Statement>, without: Statement? = none) -> List<Line> {
-  claim every found in result { doubted.has(found.statement) and is_live(state, found) }
-  claim every at, found in result {
-    not has_line_for(result[..at], found.statement) and every premise in found.premises {
-      not doubted.has(premise) or has_line_for(result[..at], premise)
-    }
-  }
-
-  // Any other doubted statement only has lines that need another of those.
-  claim every other: Line {
-    if doubted.has(other.statement) and without != other.statement and is_live(state, other) {
-      has_line_for(result, other.statement) or any premise in other.premises {
-        doubted.has(premise) and not has_line_for(result, premise)
-      }
-    }
-  }
-
-  var lines = List<Line>(), steps = List<Step>()
-  for statement in doubted {
-    invariant are_steps_of(state, doubted, lines, steps)
-    invariant every other: Line {
-      if doubted.has(other.statement) and without != other.statement and is_live(state, other) {
-        _rest.has(other.statement) or has_step_for(doubted, steps, other)
-      }
-    }
-
-    if without == statement { continue }
-    spec earlier = steps
-    var live = LiveLines(state, statement)
-    while live.next() is some(found) {
-      invariant identical(live.state, state) and live.statement == statement
-      invariant are_steps_of(state, doubted, lines, steps)
-      invariant every other: Line {
-        if has_step_for(doubted, earlier, other) { has_step_for(doubted, steps, other) }
-      }
-
-      invariant every other: Line {
-        if other.statement == statement and is_live(state, other) {
-          live.leads_to(other) or has_step_for(doubted, steps, other)
-        }
-      }
-
-      needs = found.premises.filter(premise => doubted.has(premise))
-      is_enough = needs.is_empty()
-      lines.push(found)
-      steps.push(Step { statement, needs })
-      if is_enough { break }
-    }
-  }
-
-  grounding.ground(steps).map(at => lines[at])
-}
-
-// Each line is live, and the step beside it needs just its doubted premises.
-spec fn are_steps_of(state: State, doubted: Set<Statement>, lines: [Line], steps: [Step]) -> Bool {
-  steps.size == lines.size and every at, found in lines {
-    doubted.has(found.statement)
+// Looks for a live line whose premises are all lower down than the statement, and so can't
+// depend on it.
+pub fn lower_line(state: State, statement: Statement) -> Line? {
+  claim if result is some(found) {
+    found.statement == statement
       and is_live(state, found)
-      and steps[at].statement == found.statement
-      and every premise in found.premises {
-        not doubted.has(premise) or steps[at].needs.has(premise)
-      }
-  }
-}
-
-// Some step leads to the line's statement, and needs no more than its doubted premises.
-spec fn has_step_for(doubted: Set<Statement>, steps: [Step], other: Line) -> Bool {
-  any step in steps {
-    step.statement == other.statement
-      and every need in step.needs { doubted.has(need) and other.premises.has(need) }
-  }
-}
-
-// Returns this statement, and all that would be withdrawn along with it.
-pub fn falling_with(state: State, statement: Statement) -> Set<Statement> {
-  var falling = with_dependents(state, [statement])
-  for survivor in survivors(state, falling, without: statement) {
-    falling.swap_remove(survivor.statement)
+      and every premise in found.premises { state.is_lower(premise, than: statement) }
   }
 
-  falling
+  var live = LiveLines(state, statement)
+  for _ in 0..max_lines_tried {
+    invariant identical(live.state, state) and live.statement == statement
+
+    found = try live.next()
+    if found.premises.all(premise => state.is_lower(premise, than: statement)) { return found }
+  }
+
+  none
 }
