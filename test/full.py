@@ -111,6 +111,36 @@ def check_many_lines():
         stop()
 
 
+def check_spare_rule():
+    """Conclusions stand by a light rule, and a retraction moves them all to a heavy one."""
+    shutil.rmtree("data", ignore_errors=True)
+    variables = ",".join(f"?v{i}" for i in range(8))
+    heavy = " ".join(f"hub{i}({variables})" for i in range(15))
+    start(f"light: c(?x) IF a(?x) root(1)\nheavy: c(?x) IF a(?x) {heavy}")
+    try:
+        peer = Peer()
+        peer.apply("ASSERT first 1 root(1)")
+        for i in range(15):
+            peer.apply(f"ASSERT hub{i} 1 hub{i}({','.join(['a' * 64] * 8)}) BECAUSE other(1)")
+        count, refusals = send_until_refused(lambda i: f"ASSERT a{i} 1 a({i})")
+        assert refusals == {"ERR full"}, refusals
+
+        # Make room for the hubs, which come last so that nothing stands by them yet.
+        for i in itertools.count():
+            if peer.ask("ASSERT second 1 other(1)") == ["OK applied"]:
+                break
+            peer.apply(f"RETRACT a{i} 1")
+
+        timed(f"{count} conclusions, moved to a heavy rule", lambda: peer.apply("RETRACT first 1"))
+        assert peer.ask("WHY root(1)") == ["OK unsupported"]
+        timed(f"{count} conclusions, withdrawn", lambda: peer.apply("RETRACT second 1"))
+        gained, lost = peer.count_events("c")
+        assert gained == lost == count
+    finally:
+        stop()
+
+
+check_spare_rule()
 check_many_lines()
 check("short", "1", 1)
 check("many-valued", ",".join("12345678"), 1)
