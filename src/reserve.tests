@@ -30,6 +30,35 @@ test "a retraction fits in the reserve, and so does asking what it would withdra
   portal.apply("tax", ["ASSERT hub 1 hub(1)", "ASSERT echo 1 hub(1) BECAUSE c(1)"])
   if rng.below(2) == 0 { portal.apply("tax", ["ASSERT spare 1 hub(1) BECAUSE b(0)"]) }
 
+  expect_to_fit(portal)
+}
+
+test "a retraction fits when it moves conclusions to heavier lines" (seed: u64) {
+  set_time_limit(120s)
+  var rng = random.new(seed), portal = Portal {}
+  terms = List.filled_by(1 + rng.below(8), _ => ["?v", "k".repeat(64)][rng.below(2)]).join(",")
+  patterns = List.filled_by(1 + rng.below(15), i => "p{i}({terms})")
+  value = "v".repeat(1 + rng.below(64))
+  premises = patterns.map(pattern => pattern.replace("?v", value))
+
+  // The heavier lines come from either a rule or an agency.
+  is_derived = rng.below(2) == 0
+  heavy = if is_derived { "heavy: c(?x) IF a(?x) {patterns.join(" ")}" } else { "" }
+  portal.configure("light: c(?x) IF a(?x) hub(1)\n{heavy}")
+  for i in 0..40 {
+    portal.apply("tax", ["ASSERT a{i} 1 a({i})"])
+    if not is_derived {
+      portal.apply("tax", ["ASSERT c{i} 1 c({i}) BECAUSE {premises.join(" ")}"])
+    }
+  }
+
+  portal.apply("tax", ["ASSERT hub 1 hub(1)", "ASSERT echo 1 hub(1) BECAUSE c(1)"])
+  for i, premise in premises { portal.apply("tax", ["ASSERT p{i} 1 {premise}"]) }
+
+  expect_to_fit(portal)
+}
+
+fn expect_to_fit(portal: Portal) {
   // No smaller quota would have let all this stand.
   reserve = Quotas { standing_weight: portal.state.standing_weight }.reserve(portal.state)
   for request in ["RETRACT hub 1", "SUPPORT hub(1)"] {
