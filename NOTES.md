@@ -38,5 +38,6 @@
 - A correction that's refused with `ERR full` leaves the old assertion in place. It can still be
   retracted.
 - Removing a peer's token doesn't retract its assertions.
-- The portal doesn't start if its rules have a mistake, or would make too many statements stand.
+- The portal doesn't start if its rules have a mistake, or would make more stand than there's room
+  to retract. Removing a rule is never refused for a quota.
 - A connection is closed after five minutes of silence.

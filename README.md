@@ -82,10 +82,11 @@ memory (`STET_MEMORY`) if that's fewer. A change and all that follows from it ar
 other writes wait meanwhile, which is about 20 seconds to withdraw 600,000 statements, or 35 if they
 all have to be derived again by a longer chain.
 
-A fifth of the memory is kept free so that any retraction fits, and 1 to 20 KB more for each premise
-of an assertion, depending on its length. That's an estimate, and rules that give each conclusion
-far longer lines than it stands by can exceed it. The connection is then reset with nothing changed,
-and the portal needs more memory.
+A fifth of the memory is kept free so that any retraction fits. So is 1 to 20 KB for each premise of
+an assertion, depending on its length, and as much for each premise of the heaviest rule that could
+conclude a statement that stands. Rules with many premises and variables therefore let fewer
+statements stand. If a retraction ever exceeds that estimate, its connection is reset with nothing
+changed, and the portal needs more memory.
 
 ## How sure it is
 

@@ -151,7 +151,18 @@ pub fn premise_weight(statement: Statement, premises: Premises) -> Size {
 
   proof is_short(statement)
   prove every premise in premises { premise.size <= max_statement_size }
-  premises.sum(premise => 500 + 10 * premise.size + 6 * statement.size)
+  premises.sum(premise => one_premise_weight(statement.size, premise.size))
+}
+
+// Returns the most that `premise_weight` can be for one of this rule's lines.
+pub fn max_premise_weight(applied: Rule) -> Int {
+  applied.premises.sum(
+    premise => one_premise_weight(applied.conclusion.max_size(), premise.max_size())
+  )
+}
+
+fn one_premise_weight(statement_size: Int, premise_size: Int) -> Int {
+  500 + 10 * premise_size + 6 * statement_size
 }
 
 // Returns the line as it's written in a reply.

@@ -14,7 +14,8 @@ import server/rules
 import server/saved_state
 import server/saved_state_disk
 import ./refusal { Refusal }
-import ./revise { Quotas }
+import ./quota { Quotas }
+import ./revise
 import ./rule { Rule }
 import ./state { State, database }
 import ./statement { Word }
@@ -53,7 +54,7 @@ fn apply_rules(rulebook: Map<Word, Rule>, quotas: Quotas) {
   database.change(rules.no_caller(), (state, _) => {
     revise.configure(edit state, rulebook, quotas)
   }) catch Refusal(_) {
-    fail config.exit_error(2, "--rules: these rules would make too many statements stand")
+    fail config.exit_error(2, "--rules: these rules would make more stand than there's room for")
   }
 }
 
@@ -80,7 +81,7 @@ fn main() {
   data: Path = options.data?.path() else "data"
   with saved_state.Store = saved_state_disk.open_in(database, data, store_options) {
     database.upkeep().run(() => {
-      apply_rules(rulebook, quotas)
+      apply_rules(rulebook, quotas.as_of_now())
       serve(options.listen, tokens, quotas)
     })
   }

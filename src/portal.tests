@@ -2,7 +2,8 @@
 import server/saved_state
 import ./protocol
 import ./queries { PageLimits }
-import ./revise { Quotas }
+import ./quota { Quotas }
+import ./revise
 import ./rule
 import ./state { State }
 import ./statement { Word }

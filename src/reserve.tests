@@ -2,7 +2,7 @@
 import random
 import tasks
 import ./portal { Portal }
-import ./revise { Quotas }
+import ./quota { Quotas }
 
 // Any request may take this much, however little stands.
 const fixed_cost = 512 << 10

@@ -3,38 +3,12 @@
 import ./assertion { Key, Revision, Verdict }
 import ./line { Line }
 import ./meaning { is_current, is_grounded, is_live, is_right }
+import ./quota { Quotas }
 import ./refusal { Refusal }
 import ./rule { Rule }
 import ./state { State }
 import ./statement { Statement, Word }
 import ./support { Newcomers }
-
-// This is about a million short statements, which take some 20 seconds to withdraw at once.
-const max_standing_weight = 3 << 30
-
-pub data Quotas {
-  ids_per_agency: Size = 1_000_000,
-  standing_weight: Int = max_standing_weight,
-  has_spare_memory: Bool = true,  // Without it, an agency can only retract ids that it has used.
-}
-
-// One retraction may withdraw everything that stands, and it mustn't run out of memory. So a fifth
-// of the memory is kept free for that, and all that stands has to weigh no more.
-pub fn Quotas.for_memory(limit: Int?) -> Quotas {
-  bytes = limit else return Quotas {}
-  Quotas { standing_weight: min(bytes / 5, max_standing_weight) }
-}
-
-// Returns the bytes that have to stay free for any retraction to fit. One may try every other
-// assertion of the statements that it puts in doubt, and move them to lines that weigh far more.
-// Saving a new line takes about twice its weight.
-pub fn Quotas.reserve(self, state: State) -> Int { @standing_weight + 2 * state.premise_weight() }
-
-// A retraction or a smaller limit may have left too much standing. A change that adds no more
-// weight is still allowed then.
-fn Quotas.max_weight_after(self, before: State) -> Int {
-  max(@standing_weight, before.standing_weight)
-}
 
 pub fn submit(edit state: State, key: Key, revision: Revision, quotas: Quotas) -> Verdict {
   // No other assertion is touched, so nor is another agency's.
@@ -67,7 +41,7 @@ pub fn submit(edit state: State, key: Key, revision: Revision, quotas: Quotas) -
   }
 
   adds_data = known is none or revision.assertion is not none
-  if adds_data and not quotas.has_spare_memory { fail Refusal.full }
+  if adds_data and not quotas.has_reserve_for(state) { fail Refusal.full }
 
   before = copy state
   state.put_revision(key, revision)
@@ -86,6 +60,10 @@ pub fn submit(edit state: State, key: Key, revision: Revision, quotas: Quotas) -
 
   prove if is_right(before) { is_right_but_for(state, newcomers) }
   derive(edit state, newcomers, max_weight)
+
+  // One assertion may have made very many conclusions stand.
+  if adds_data and not quotas.has_reserve_for(state) { fail Refusal.full }
+
   state.record_since(before, match revision.assertion {
     some(_) => :asserted(key, revision.version)
     none => :retracted(key, revision.version)
@@ -148,6 +126,10 @@ pub fn configure(edit state: State, rules: Map<Word, Rule>, quotas: Quotas) {
 
   prove if is_right(before) { is_right_but_for(state, newcomers) }
   derive(edit state, newcomers, max_weight)
+  if quotas.reserve(state) > quotas.reserve(before) and not quotas.has_reserve_for(state) {
+    fail Refusal.full
+  }
+
   state.record_since(before, :rules)
 }
 

@@ -91,7 +91,7 @@ test "when too much stands, a correction is applied unless it adds weight" {
 test "with no spare memory, only a retraction of a known id is applied" {
   var portal = Portal {}
   portal.apply("tax", ["ASSERT 1 1 a(x)"])
-  portal.quotas.has_spare_memory = false
+  portal.quotas.spare_memory = 0
   expect portal.send("tax", each("ASSERT 1 2 a(y)", "ASSERT 2 1 a(y)", "RETRACT 2 1")) == "ERR full"
   expect portal.send("tax", "ASSERT 1 1 a(x)") == "OK repeated"
   portal.apply("tax", ["RETRACT 1 1"])
@@ -160,4 +160,19 @@ test "a rule's conclusions count toward what may stand" {
   portal.apply("tax", ["ASSERT 1 1 a(1)", "ASSERT 2 1 a(2)"])
   expect portal.send("tax", "ASSERT 3 1 a(3)") == "ERR full"
   expect portal.standing() == "a(1) a(2) pair(1,1) pair(1,2) pair(2,1) pair(2,2)"
+}
+
+test "neither an assertion nor a new rule may leave the reserve short, but a rule can be removed" {
+  var portal = Portal {}
+  portal.configure(heating)
+  portal.apply("registry", ["ASSERT 1 1 lives_in(h1,north)", "ASSERT 2 1 discount(h2)"])
+  portal.quotas.spare_memory = portal.quotas.reserve(portal.state)
+  expect portal.send("weather", "ASSERT 1 1 cold(north)") == "ERR full"
+  expect portal.configure(
+    "{heating}\nr: resident(?home) IF lives_in(?home,north)"
+  ) fails Refusal.full
+  portal.apply("weather", ["ASSERT 1 1 cold(south)"])
+
+  portal.quotas.spare_memory = 0
+  portal.configure("")
 }

@@ -90,6 +90,14 @@ pub fn Pattern.fill(self, bindings: Bindings) -> Statement? {
   statement.of_parts(@predicate, arguments)
 }
 
+// Returns the size of the longest statement that the pattern matches.
+pub fn Pattern.max_size(self) -> Int {
+  @predicate.size + 1 + @terms.sum(term => match term {
+    :value(word) => word.size + 1
+    :variable(_) => statement.max_word_size + 1
+  })
+}
+
 // ## The rules file
 
 pub type Mistake = malformed | too_many_premises | unbound_variable | repeated_name

@@ -222,6 +222,18 @@ fn State.has_current_source(self, statement: Statement) -> Bool {
 // Returns the weight of the premises of all current assertions, whether or not they stand.
 pub fn State.premise_weight(self) -> Size { @revisions.sum_by(it => it.premise_weight, 0) }
 
+// Returns the most that the premises of derived lines could weigh, if each statement that stands
+// moved to the heaviest line that a rule could give it.
+pub fn State.max_derived_premise_weight(self) -> Int {
+  var heaviest = Map<Word, Int>()
+  for applied in @rulebook.all().values() {
+    edit weight = heaviest.get_or_insert(applied.conclusion.predicate, 0)
+    weight = max(weight, line.max_premise_weight(applied))
+  }
+
+  heaviest.map((predicate, weight) => weight * @standing.count_prefix("{predicate}(")).sum()
+}
+
 // What `stands` returns, for claims.
 pub spec fn State.holds(self, statement: Statement) -> Bool { @standing.row(statement) is not none }
 

@@ -11,7 +11,8 @@ import ./assertion { Key, Revision }
 import ./protocol
 import ./queries
 import ./refusal { Refusal }
-import ./revise { Quotas }
+import ./quota { Quotas }
+import ./revise
 import ./state { State, database }
 import ./statement { Word }
 
@@ -97,7 +98,7 @@ fn respond(peer: Word, line: [u8], quotas: Quotas) -> Text {
 }
 
 fn submit(key: Key, revision: Revision, quotas: Quotas) -> Text {
-  has_spare_memory = config.has_memory_for_growth(quotas.reserve(database.state().value))
+  quotas_now = quotas.as_of_now()
   verdict = database.change(rules.no_caller(), (state, tx) => {
     // A full store mustn't keep a wrong conclusion standing.
     claim before revise.submit(draft, _, _, _) {
@@ -110,7 +111,7 @@ fn submit(key: Key, revision: Revision, quotas: Quotas) -> Text {
       tx.allow_when_full()
     }
 
-    revise.submit(edit state, key, revision, Quotas { ..quotas, has_spare_memory })
+    revise.submit(edit state, key, revision, quotas_now)
   })
 
   if verdict is :conflicting { fail Refusal.conflict }
