@@ -47,11 +47,7 @@ def check(name, arguments, premise_count):
             lambda i: f"ASSERT {i:s>64} 1 s{i}({arguments}) BECAUSE {because}"
         )
         assert refusals == {"ERR full"}, refusals
-        filler = ",".join(["f" * 64] * 8)
-        _, refusals = send_until_refused(
-            lambda i: f"ASSERT w{i} 1 w{i}({filler}) BECAUSE missing({filler})"
-        )
-        assert refusals == {"ERR full"}, refusals
+        fill_memory()
 
         peer = Peer()
         timed(f"{count} {name} statements, moved", lambda: peer.apply("RETRACT first 1"))
@@ -140,6 +136,29 @@ def check_spare_rule():
         stop()
 
 
+def fill_memory():
+    filler = ",".join(["f" * 64] * 8)
+    _, refusals = send_until_refused(
+        lambda i: f"ASSERT w{i} 1 w{i}({filler}) BECAUSE missing({filler})"
+    )
+    assert refusals == {"ERR full"}, refusals
+
+
+def check_early_retraction():
+    """A retraction overtakes its assertion, while another agency has filled the memory."""
+    shutil.rmtree("data", ignore_errors=True)
+    start("")
+    try:
+        fill_memory()
+        retracted = Peer("tax").ask("RETRACT t1 2")
+        apply_from_many("registry", [f"RETRACT w{i} 1" for i in range(2_000)])
+        delayed = Peer("tax").ask("ASSERT t1 1 low_income(h17)")
+        assert retracted + delayed == ["OK applied", "OK stale"], (retracted, delayed)
+    finally:
+        stop()
+
+
+check_early_retraction()
 check_spare_rule()
 check_many_lines()
 check("short", "1", 1)
