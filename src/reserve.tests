@@ -70,3 +70,19 @@ fn expect_to_fit(portal: Portal) {
     expect reply.lines().last()?.starts_with("OK") == true
   }
 }
+
+test "if a retraction is refused, so is its delayed assertion, unless much memory came free" (
+  spare_percent: u8,
+  freed_permille: u8,
+  ids_left: Bool,
+) {
+  limit = 1_000_000_000
+  spare = Int(spare_percent % 50) * limit / 100
+  var portal = Portal { quotas: Quotas { ..Quotas.for_memory(limit), spare_memory: spare } }
+  if not ids_left { portal.quotas.ids_per_agency = 0 }
+  retracted = portal.send("tax", "RETRACT 1 2")
+
+  portal.quotas.spare_memory = spare + Int(freed_permille % 50) * limit / 1_000
+  delayed = portal.send("tax", "ASSERT 1 1 a(x)")
+  expect delayed == if retracted == "OK applied" { "OK stale" } else { "ERR full" }
+}
