@@ -88,6 +88,10 @@ conclude a statement that stands. Rules with many premises and variables therefo
 statements stand. If a retraction ever exceeds that estimate, its connection is reset with nothing
 changed, and the portal needs more memory.
 
+Assertions stop a twentieth of the memory (768 MB at most) short of that, to leave room for the
+retractions that arrive before their assertions. One that still gets `ERR full` hasn't been noted,
+so send it again until it gets `OK`.
+
 ## How sure it is
 
 **Proved,** for every write and every change of rules:

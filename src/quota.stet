@@ -39,6 +39,14 @@ pub fn Quotas.has_reserve_for(self, state: State) -> Bool {
   @reserve(state) <= (@spare_memory else return true)
 }
 
+// Assertions stop this far short of the reserve, which leaves room to note the retractions that
+// arrive before their assertions. It's a twentieth of the memory.
+pub fn Quotas.margin(self) -> Int { @standing_weight / 4 }
+
+pub fn Quotas.has_margin_for(self, state: State) -> Bool {
+  @reserve(state) + @margin() <= (@spare_memory else return true)
+}
+
 // A retraction or a smaller limit may have left too much standing. A change that adds no more
 // weight is still allowed then.
 pub fn Quotas.max_weight_after(self, before: State) -> Int {

@@ -40,8 +40,9 @@ pub fn submit(edit state: State, key: Key, revision: Revision, quotas: Quotas) -
     fail Refusal.full
   }
 
-  adds_data = known is none or revision.assertion is not none
-  if adds_data and not quotas.has_reserve_for(state) { fail Refusal.full }
+  asserts = revision.assertion is not none
+  if known is none and not quotas.has_reserve_for(state) { fail Refusal.full }
+  if asserts and not quotas.has_margin_for(state) { fail Refusal.full }
 
   before = copy state
   state.put_revision(key, revision)
@@ -53,7 +54,7 @@ pub fn submit(edit state: State, key: Key, revision: Revision, quotas: Quotas) -
     }
   }
 
-  max_weight = if revision.assertion is none { none } else { quotas.max_weight_after(before) }
+  max_weight = if asserts { quotas.max_weight_after(before) } else { none }
   var newcomers = Newcomers(room_left(state, max_weight))
   newcomers.add_supported(state, withdrawn)
   if line.of_revision(key, revision) is some(begun) { newcomers.add_if_live(state, begun) }
@@ -62,7 +63,7 @@ pub fn submit(edit state: State, key: Key, revision: Revision, quotas: Quotas) -
   derive(edit state, newcomers, max_weight)
 
   // One assertion may have made very many conclusions stand.
-  if adds_data and not quotas.has_reserve_for(state) { fail Refusal.full }
+  if asserts and not quotas.has_margin_for(state) { fail Refusal.full }
 
   state.record_since(before, match revision.assertion {
     some(_) => :asserted(key, revision.version)
@@ -126,7 +127,7 @@ pub fn configure(edit state: State, rules: Map<Word, Rule>, quotas: Quotas) {
 
   prove if is_right(before) { is_right_but_for(state, newcomers) }
   derive(edit state, newcomers, max_weight)
-  if quotas.reserve(state) > quotas.reserve(before) and not quotas.has_reserve_for(state) {
+  if quotas.reserve(state) > quotas.reserve(before) and not quotas.has_margin_for(state) {
     fail Refusal.full
   }
 

@@ -166,7 +166,7 @@ test "neither an assertion nor a new rule may leave the reserve short, but a rul
   var portal = Portal {}
   portal.configure(heating)
   portal.apply("registry", ["ASSERT 1 1 lives_in(h1,north)", "ASSERT 2 1 discount(h2)"])
-  portal.quotas.spare_memory = portal.quotas.reserve(portal.state)
+  portal.quotas.spare_memory = portal.quotas.reserve(portal.state) + portal.quotas.margin()
   expect portal.send("weather", "ASSERT 1 1 cold(north)") == "ERR full"
   expect portal.configure(
     "{heating}\nr: resident(?home) IF lives_in(?home,north)"
