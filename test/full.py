@@ -158,14 +158,15 @@ def check_early_retraction():
         stop()
 
 
-check_early_retraction()
-check_spare_rule()
-check_many_lines()
-check("short", "1", 1)
-check("many-valued", ",".join("12345678"), 1)
-check("many-sided", ",".join("12345678"), 16)
-check("long", ",".join(["a" * 64] * 8), 1)
-check("long and many-sided", ",".join(["a" * 64] * 8), 16)
-check_spare_lines("short", "1", 20_000)
-check_spare_lines("long", ",".join(["a" * 64] * 8), 20_000)
-check_spare_lines("one statement's", ",".join(["a" * 64] * 8), 1)
+if __name__ == "__main__":
+    check_early_retraction()
+    check_spare_rule()
+    check_many_lines()
+    check("short", "1", 1)
+    check("many-valued", ",".join("12345678"), 1)
+    check("many-sided", ",".join("12345678"), 16)
+    check("long", ",".join(["a" * 64] * 8), 1)
+    check("long and many-sided", ",".join(["a" * 64] * 8), 16)
+    check_spare_lines("short", "1", 20_000)
+    check_spare_lines("long", ",".join(["a" * 64] * 8), 20_000)
+    check_spare_lines("one statement's", ",".join(["a" * 64] * 8), 1)
