@@ -51,3 +51,5 @@ def check(request):
 
 fill()
 check("WHY end(1)")
+check("SUPPORT link(0)")
+check("COLLECT 0 end")
