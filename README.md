@@ -71,9 +71,9 @@ statement got, or for a loss, the support that it had until then. Its lines are:
     DERIVED statement rule BECAUSE premise…
 
 **Errors.** These leave the connection open: `bad` (an argument), `conflict` (the version was used
-for a different assertion), `full` (a quota), `ahead` (the cursor is past the last event) and `down`
-(the store failed, so send it again). These close it: `denied`, `busy`, `unknown` and `long` (over
-16 KB).
+for a different assertion), `full` (a quota), `ahead` (the cursor is past the last event), `slow` (a
+read ran out of time) and `down` (the store failed, so send it again). These close it: `denied`,
+`busy`, `unknown` and `long` (over 16 KB).
 
 ## Limits
 
@@ -91,6 +91,9 @@ changed, and the portal needs more memory.
 Assertions stop a twentieth of the memory (768 MB at most) short of that, to leave room for the
 retractions that arrive before their assertions. One that still gets `ERR full` hasn't been noted,
 so send it again until it gets `OK`.
+
+A peer's reads take turns, over all of its connections, and a turn lasts until the peer has taken the
+reply. A read may wait a minute for its turn.
 
 ## How sure it is
 

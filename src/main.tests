@@ -207,3 +207,29 @@ test "a shutdown waits for a write that has begun" {
     expect reply.bytes() == "OK applied\n"
   })
 }
+
+test "a peer that doesn't take its reply holds up its own reads, and nothing else" {
+  with_server(() => {
+    // Each reply is more than the network holds.
+    long = List.filled(8, "v".repeat(64)).join(",")
+    var requests: List<Text> = ["ASSERT ground 1 s0({long})"]
+    for i in 0..150 {
+      requests.push("ASSERT link{i} 1 s{i + 1}({long}) BECAUSE s{i}({long})")
+      requests.push("ASSERT echo{i} 1 s0({long}) BECAUSE s{i}({long})")
+    }
+
+    for request in requests { expect send("registry", request) == "OK applied" }
+
+    query = each("WHY s150({long})", "SUPPORT s0({long})", "COLLECT 0")
+    _ = write_bytes("slow", "AUTH {token_of("tax")}\n", 10s)
+    _ = write_bytes("next", "AUTH {token_of("tax")}\n", 10s)
+    _ = write_bytes("slow", "{query}\n", 0s)
+    wait(1s)
+    expect write_bytes("next", "WHY a(x)\n", 1s).bytes() == ""
+    expect send("energy", "WHY a(x)") == "OK unsupported"
+    expect send("tax", "RETRACT t1 1") == "OK applied"
+
+    scenarios.close("slow")
+    expect write_bytes("next", "", 10s).bytes() == "OK unsupported\n"
+  })
+}

@@ -6,9 +6,10 @@ import server/config
 import server/listener
 import server/rules
 import server/saved_state
+import server/slots
 import server/store
 import ./assertion { Key, Revision }
-import ./protocol
+import ./protocol { Query }
 import ./queries
 import ./refusal { Refusal }
 import ./quota { Quotas }
@@ -23,6 +24,9 @@ pub const options: listener.Options = listener.Options {
   files_per_connection: 0,
   memory_per_connection: 512 << 10,
 }
+
+// How long a read may wait for its turn.
+const read_time_limit = 1m
 
 pub fn handle_connection(
   edit connection: listener.Connection,
@@ -47,19 +51,18 @@ pub fn handle_connection(
   loop {
     connection.mark_idle()
     line = connection.read_line(protocol.max_line_size)
-    reply = respond(peer, line, quotas) catch e {
+    respond(edit connection, peer, line, quotas) catch e {
       match e {
         // The peer may be speaking another protocol, so its later lines mustn't run as commands.
         Refusal(:unknown) => return connection.send("ERR unknown\n")
-        Refusal(reason) => "ERR {reason.name}"
+        Refusal(reason) => connection.send("ERR {reason.name}\n")
         error.Error(failure) => {
           Log.line("the store failed: {failure}")
-          "ERR down"
+          connection.send("ERR down\n")
         }
+        listener.EndReason(reason) => fail reason
       }
     }
-
-    connection.send("{reply}\n")
   }
 }
 
@@ -80,7 +83,7 @@ fn sign_in(socket: net.Conn, line: [u8], tokens: config.Tokens) -> Word {
   }
 }
 
-fn respond(peer: Word, line: [u8], quotas: Quotas) -> Text {
+fn respond(edit connection: listener.Connection, peer: Word, line: [u8], quotas: Quotas) {
   // It writes only what the request asks for.
   claim before State.put_revision(_, key, revision) {
     any protocol.parse(parsed) returned request {
@@ -89,12 +92,21 @@ fn respond(peer: Word, line: [u8], quotas: Quotas) -> Text {
   }
 
   match protocol.parse(line) {
-    :submit(id, revision) => submit((peer, id), revision, quotas)
-    :query(query) => store.read_state(
-      database.state(),
-      state => queries.answer(state, query, queries.PageLimits {}),
-    )
+    :submit(id, revision) => connection.send("{submit((peer, id), revision, quotas)}\n")
+    :query(query) => send_answer(edit connection, peer, query)
   }
+}
+
+// An answer may be as long as all that stands, and takes memory until the peer has read it. So each
+// peer's reads take turns, or they could use up what's kept free for retractions.
+fn send_answer(edit connection: listener.Connection, peer: Word, query: Query) {
+  _ = slots.run_when_free(peer, () => 1, read_time_limit, () => {
+    connection.send(answer(query) + "\n")
+  }) else fail Refusal.slow
+}
+
+fn answer(query: Query) -> Text {
+  store.read_state(database.state(), state => queries.answer(state, query, queries.PageLimits {}))
 }
 
 fn submit(key: Key, revision: Revision, quotas: Quotas) -> Text {
