@@ -93,7 +93,7 @@ retractions that arrive before their assertions. One that still gets `ERR full` 
 so send it again until it gets `OK`.
 
 A peer's reads take turns, over all of its connections, and a turn lasts until the peer has taken the
-reply. A read may wait a minute for its turn.
+reply. A read may wait a minute for its turn, and take another to be worked out.
 
 ## How sure it is
 

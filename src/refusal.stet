@@ -7,4 +7,4 @@ pub type Refusal =
   | conflict  // The agency has used this version of this id for a different assertion.
   | full      // It would go over a quota.
   | ahead     // The cursor is past the last event, so it isn't from this portal's history.
-  | slow      // A read waited too long for the peer's other reads.
+  | slow      // A read took too long, or waited too long for the peer's other reads.

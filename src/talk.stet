@@ -1,6 +1,7 @@
 // Handles one connection. A write gets its reply only once it's on disk.
 import error
 import net
+import tasks
 import server/auth_throttle
 import server/config
 import server/listener
@@ -25,7 +26,7 @@ pub const options: listener.Options = listener.Options {
   memory_per_connection: 512 << 10,
 }
 
-// How long a read may wait for its turn.
+// How long a read may wait for its turn, and then how long it may take to answer.
 const read_time_limit = 1m
 
 pub fn handle_connection(
@@ -106,7 +107,14 @@ fn send_answer(edit connection: listener.Connection, peer: Word, query: Query) {
 }
 
 fn answer(query: Query) -> Text {
-  store.read_state(database.state(), state => queries.answer(state, query, queries.PageLimits {}))
+  tasks.limit_waits(read_time_limit, () => {
+    store.read_state(database.state(), state => {
+      queries.answer(state, query, queries.PageLimits {})
+    }) catch error.Error(failure) {
+      if tasks.is_canceled() { fail Refusal.slow }
+      fail failure
+    }
+  })
 }
 
 fn submit(key: Key, revision: Revision, quotas: Quotas) -> Text {
