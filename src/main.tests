@@ -233,3 +233,13 @@ test "a peer that doesn't take its reply holds up its own reads, and nothing els
     expect write_bytes("next", "", 10s).bytes() == "OK unsupported\n"
   })
 }
+
+test "a reply isn't held back for the requests that were sent after it" {
+  with_server(() => {
+    _ = write_bytes("tax", "AUTH {token_of("tax")}\n", 10s)
+    set_disk_fault(:slow(1s))
+    batch = List.filled_by(30, i => "RETRACT t{i} 1\n").join("")
+    expect write_bytes("tax", batch, 10s).bytes() == "OK applied\n"
+    set_disk_fault(:ok)
+  })
+}
