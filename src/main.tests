@@ -21,9 +21,15 @@ fn with_server(scenario: fn()) {
 // Sends a request on a new connection. Returns the reply, which is empty if there wasn't one.
 fn send(peer: Str, request: Str) -> Text {
   connection = "{peer}: {request}"
-  reply = write_bytes(connection, "AUTH {token_of(peer)}\n{request}\n", 10s).bytes().utf8_lossy()
+  greeting = "OK {peer}\n"
+  reply = scenarios.write_bytes_until(
+    connection,
+    "AUTH {token_of(peer)}\n{request}\n",
+    10s,
+    so_far => so_far.bytes().size > greeting.size,
+  )
   scenarios.close(connection)
-  reply.trim_prefix("OK {peer}\n").trim_end()
+  reply.bytes().utf8_lossy().trim_prefix(greeting).trim_end()
 }
 
 // Lists all of the gains and losses for a predicate.

@@ -50,6 +50,8 @@ pub fn handle_connection(
 
   connection.send("OK {peer}\n")
   loop {
+    // The next request may have arrived already, and may take a long time.
+    connection.flush()
     connection.mark_idle()
     line = connection.read_line(protocol.max_line_size)
     respond(edit connection, peer, line, quotas) catch e {
