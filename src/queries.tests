@@ -92,3 +92,17 @@ test "lines of support come in pages" {
   expect portal.send("tax", "SUPPORT a(x)") == "INDEPENDENT FACT a(x) tax 1 1\nOK more 1"
   expect portal.send("tax", "SUPPORT a(x) 1") == "INDEPENDENT FACT a(x) tax 2 1\nOK done 2"
 }
+
+test "a rule's line is listed once, however many ways its premises match" {
+  var portal = Portal {}
+  portal.configure("r: c(1) IF a(?x) a(?y) a(?z)")
+  portal.apply("tax", ["ASSERT 1 1 a(1)", "ASSERT 2 1 a(2)"])
+  expect portal.send("tax", "SUPPORT c(1)") == """
+    INDEPENDENT DERIVED c(1) r BECAUSE a(1)
+    INDEPENDENT DERIVED c(1) r BECAUSE a(1) a(2)
+    INDEPENDENT DERIVED c(1) r BECAUSE a(2)
+    OK done 3
+    """
+  expect portal.send("tax", "SUPPORT c(1) 2")
+    == "INDEPENDENT DERIVED c(1) r BECAUSE a(2)\nOK done 3"
+}
