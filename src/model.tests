@@ -14,6 +14,8 @@ const rule_choices = [
   ("c", "e(?x,?z) IF e(?x,?y) e(?y,?z)"),
   ("d", "e(?x,?x) IF p(?x) q(?y)"),
   ("e", "q(1) IF e(?x,?x) e(2,?y)"),
+  ("f", "p(2) IF q(?x) q(?y) q(?z)"),
+  ("g", "q(?x) IF e(?x,?y) e(?x,?z) e(?z,?y)"),
 ]
 
 // A retraction says nothing. An assertion says its statement, and then its premises.
@@ -83,6 +85,12 @@ fn check_explanation(statement: Str, lines: [Str], reasons: [Reason]) {
   expect lines[0].words().get(1) == statement
 }
 
+// The order of its premises doesn't make a line a different one.
+fn with_sorted_premises(line: Str) -> Text {
+  (head, premises) = line.cut_text(" BECAUSE ")
+  "{head} BECAUSE {(premises else return line).words().list().sorted().join(" ")}"
+}
+
 fn check_queries(edit portal: Portal, reasons: [Reason]) {
   stands = standing(reasons)
   for statement in statements {
@@ -99,12 +107,16 @@ fn check_queries(edit portal: Portal, reasons: [Reason]) {
     for reason in reasons {
       if reason.statement != statement or not stands.has_all(Set.of(reason.premises)) { continue }
       label = if without.has_all(Set.of(reason.premises)) { "INDEPENDENT" } else { "ECHO" }
-      expected.push("{label} {reason.text}")
+      expected.push_unique(with_sorted_premises("{label} {reason.text}"))
     }
 
     expected.push("OK done {expected.size}")
     support = portal.send("peer", "SUPPORT {statement}")
-    expect support.lines().sorted().join("\n") == expected.sorted().join("\n")
+    listed = support.lines()
+    expect listed.map(line => with_sorted_premises(line)).sorted() == expected.sorted()
+    for line in listed[..listed.size - 1] {
+      expect reasons.any(reason => line.cut(' ').1 == reason.text)
+    }
   }
 }
 
