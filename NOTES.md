@@ -33,6 +33,7 @@
   peer's copy is only sure to be consistent after `OK done`.
 - A page ends after 1,000 events or lines, or once it has 256 KB. An explanation is never cut.
 - A cursor belongs with its predicates. A peer that adds a predicate collects that one from 0.
+- SUPPORT lists a rule's line once, however many ways the rule matches the same premises.
 - SUPPORT's pages are counted afresh each time, so a change between two may shift them.
 - A retracted id still counts toward the agency's quota.
 - A correction that's refused with `ERR full` leaves the old assertion in place. It can still be

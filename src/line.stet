@@ -75,6 +75,32 @@ fn yield_premises(
   false
 }
 
+// A rule may match this line's premises in several ways. This is true of just one of them.
+pub fn Line.is_first_match(self, applied: Rule, matched: Bindings) -> Bool {
+  bindings = applied.conclusion.bind(@statement, Map()) else panic("it's one of the rule's lines")
+  first_match(applied.premises, bindings, @premises.sorted(), @premises) == matched
+}
+
+// Returns the first way to make each pattern one of the premises, with none of `unused` left over.
+fn first_match(
+  patterns: [Pattern],
+  bindings: Bindings,
+  premises: [Statement],
+  unused: [Statement],
+) -> Bindings? {
+  if patterns.size < unused.size { return none }
+  pattern = patterns.first() else return bindings
+  for premise in premises {
+    extended = pattern.bind(premise, bindings) else continue
+    left = unused.filter(other => other != premise)
+
+    // allow(may-not-terminate): each level matches one of at most 16 patterns, and passes on the rest
+    if first_match(patterns[1..], extended, premises, left) is some(found) { return found }
+  }
+
+  none
+}
+
 // Returns the statement's line, and then one for everything that it rests on, down to the original
 // facts. A statement appears once, however many others rest on it.
 pub fn explain(statement: Statement, line_of: fn(Statement) -> Line?) -> List<Line> {

@@ -25,8 +25,8 @@ pub type LiveLines {
   claim if @deriving is some(deriving) { deriving.is_for(@state, @statement) }
   claim every (name, applied) in @later_rules { @state.rulebook.row(name) == applied }
 
-// The search for one rule's lines.
-data Deriving { name: Word, applied: Rule, search: Search }
+// The search for one rule's lines, and the match that it found last.
+data Deriving { name: Word, applied: Rule, search: Search, matched: Bindings = Map() }
 
 spec fn Deriving.is_for(self, state: State, statement: Statement) -> Bool {
   identical(@search.state, state)
@@ -101,6 +101,15 @@ pub fn LiveLines.next(edit self) -> Line? {
   }
 }
 
+// `next` gives a rule's line again for each way that the same premises match. This gives it once.
+pub fn LiveLines.next_distinct(edit self) -> Line? {
+  loop {
+    found = try @next()
+    deriving = @deriving else return found
+    if found.is_first_match(deriving.applied, deriving.matched) { return found }
+  }
+}
+
 // Returns none if the rule can't conclude this statement.
 fn begin_deriving(state: State, statement: Statement, name: Word, applied: Rule) -> Deriving? {
   from state
@@ -135,5 +144,6 @@ fn Deriving.next(edit self, state: State, statement: Statement) -> Line? {
     }
   }
 
-  line.of_rule(@name, @applied, try @search.next_match())
+  @matched = try @search.next_match()
+  line.of_rule(@name, @applied, @matched)
 }

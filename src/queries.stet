@@ -47,7 +47,7 @@ fn explanation(state: State, statement: Statement) -> List<Line> {
 fn list_support(state: State, statement: Statement, skip: Int, limits: PageLimits) -> Text {
   var lines = List<Line>(), passed = 0, bytes = 0, has_more = false
   var live = LiveLines(state, statement)
-  while live.next() is some(found) {
+  while live.next_distinct() is some(found) {
     has_more = lines.size == limits.items or bytes >= limits.bytes
     if has_more { break }
     passed += 1
