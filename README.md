@@ -105,12 +105,14 @@ reply. A read may wait a minute for its turn, and take another to be worked out.
 - Under one id, a lower version never replaces a higher one, and only a higher version undoes a
   retraction.
 - A message that isn't refused is applied just when it's later than the one that's known, and
-  otherwise changes nothing. It touches no other id of any agency.
+  otherwise changes nothing. It touches no rule, and no other id of any agency. It's called a repeat
+  just when it's the same as the known one, and no quota refuses a repeat or a stale message.
 - Only a peer's request changes an assertion, and only under the name that its token belongs to. A
   connection signs in once.
 - No quota refuses the retraction of a known id, and the retraction of a current assertion tells the
   store to take it even when it's full.
-- The weight that the quota is measured by is the sum of the weights of what stands.
+- The weight that the quota is measured by is the sum of the weights of what stands. No assertion
+  or correction takes it over the quota, or further over.
 - Nothing in the history is ever edited or removed, and what's added is numbered after all the rest.
 
 It's also proved that the lines found for `WHY` begin with the statement, are all true now, and have

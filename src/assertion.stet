@@ -29,6 +29,7 @@ pub fn judge(known: Revision?, incoming: Revision) -> Verdict {
   claim if known is none { result is :applied }
   claim if known is some(current) { (result is :applied) == is_later(incoming, current) }
   claim if known is some(current) { (result is :stale) == is_later(current, incoming) }
+  claim (result is :repeated) == (known == incoming)
 
   current = known else return :applied
   if incoming.version > current.version { return :applied }

@@ -13,6 +13,7 @@ import ./support { Newcomers }
 pub fn submit(edit state: State, key: Key, revision: Revision, quotas: Quotas) -> Verdict {
   // No other assertion is touched, so nor is another agency's.
   claim state.revisions.differs_only_at((old state).revisions, key)
+  claim identical(state.rulebook, (old state).rulebook)
 
   spec previous = (old state).revisions.row(key)
   claim if succeeds { result == assertion.judge(previous, revision) }
@@ -21,6 +22,9 @@ pub fn submit(edit state: State, key: Key, revision: Revision, quotas: Quotas) -
 
   // No quota keeps an agency from retracting what it has asserted.
   claim if previous is not none and revision.assertion is none { succeeds }
+
+  // Nor from learning that a message is a repeat or is stale.
+  claim if assertion.judge(previous, revision) is not :applied { succeeds }
 
   // No assertion or correction takes what stands over its quota, or further over.
   claim if succeeds and revision.assertion is not none {
@@ -79,6 +83,7 @@ pub fn configure(edit state: State, rules: Map<Word, Rule>, quotas: Quotas) {
     every name: Word { state.rulebook.row(name) == rules.get(name) }
   }
 
+  claim identical(state.revisions, (old state).revisions)
   claim if succeeds and is_right(old state) { is_right(state) }
   claim state.is_weighed_since(old state)
   claim state.history.grew_from((old state).history)
