@@ -36,6 +36,22 @@ fn Model.current(self) -> List<Message> {
   latest.values()
 }
 
+// Returns what the sender should be told.
+fn Model.receive(edit self, message: Message) -> Text {
+  known = @current().filter(other => other.agency == message.agency and other.id == message.id)
+  @received.push(message)
+  [earlier] = known[..] else return "applied"
+  if not @current().has(earlier) { return "applied" }
+  if earlier.version > message.version or earlier.says.is_empty() != message.says.is_empty() {
+    return "stale"
+  }
+
+  is_same = message.says.is_empty()
+    or (earlier.says[0] == message.says[0]
+      and Set.of(earlier.says[1..]) == Set.of(message.says[1..]))
+  if is_same { "repeated" } else { "conflicting" }
+}
+
 fn Model.reasons(self) -> List<Reason> {
   var reasons = List<Reason>()
   for message in @current() {
@@ -142,6 +158,31 @@ fn check_events(page: Str, cursor: Int, cause: Str, before: [Reason], after: [Re
   next_cursor
 }
 
+// Reads the history in small pages, which together have to be just the events that were asked for.
+fn check_pages(edit rng: random.Rng, edit portal: Portal, collected: Str) {
+  predicates = ["p", "q", "e", "unused"].filter(_ => rng.below(2) == 0)
+  var expected = "", is_wanted = false
+  for line in collected.lines() {
+    if line.cut(' ') is ("GAINED" | "LOST", some(rest)) {
+      is_wanted = predicates.is_empty() or predicates.has(rest.cut('(').0)
+    }
+
+    if is_wanted { expected.add("{line}\n") }
+  }
+
+  portal.page.items = 1 + rng.below(5)
+  portal.page.bytes = 1 + rng.below(500)
+  var pages = "", ending = "more 0"
+  while ending.strip_prefix("more ") is some(cursor) {
+    reply = portal.send("peer", "COLLECT {cursor} {predicates.join(" ")}")
+    (page, last) = reply.cut_text("OK ")
+    pages.add(page)
+    ending = last else panic("no OK")
+  }
+
+  expect pages == expected
+}
+
 // Takes a random step in both, and returns how an event's cause would describe it.
 fn take_step(edit rng: random.Rng, now: Int, edit model: Model, edit portal: Portal) -> Text {
   if rng.below(8) == 0 {
@@ -162,10 +203,11 @@ fn take_step(edit rng: random.Rng, now: Int, edit model: Model, edit portal: Por
   // Versions rise slowly, and some messages are delayed, so there are both ties and stale ones.
   version = now / 8 + rng.below(3)
   message = Message { agency: ["tax", "registry"][rng.below(2)], id: rng.below(4), version, says }
-  model.received.push(message)
+  verdict = model.receive(message)
   verb = if says.is_empty() { "RETRACT" } else { "ASSERT" }
   if says.size > 1 { says.insert(1, "BECAUSE") }
-  _ = portal.send(Word(message.agency), "{verb} {message.id} {version} {says.join(" ")}")
+  reply = portal.send(Word(message.agency), "{verb} {message.id} {version} {says.join(" ")}")
+  expect reply == "OK {verdict}"
   "{verb} {message.agency} {message.id} {version}"
 }
 
@@ -185,4 +227,5 @@ test "the portal agrees with the model after every step" (seed: u64) {
 
   // A peer that collects late is told just the same.
   expect portal.send("peer", "COLLECT 0") == "{collected}OK done {cursor}"
+  check_pages(edit rng, edit portal, collected)
 }
