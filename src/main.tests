@@ -166,6 +166,9 @@ test "whatever fails, a correction happens whole or not at all, and a confirmed 
     correction = "ASSERT r1 2 lives_in(h18,north)"
     reply = simulate(() => send("registry", correction))
 
+    // If its connection was reset, it may still be on its way to the disk.
+    if reply == "" { wait(10s) }
+
     was_saved = send("energy", "WHY discount(h17)") == "OK unsupported"
     expect was_saved or (reply != "OK applied" and send("energy", "COLLECT 0") == first)
 
