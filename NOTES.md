@@ -9,7 +9,18 @@
 - **What makes a retraction "later"?** Arrival can't, and agencies' clocks needn't agree. So an
   agency gives each of its assertions an id, and numbers the versions of it.
 - **How long is the history kept?** For good, since a peer may collect at any time. Nothing erases
-  a household from it.
+  a household from it. Each event takes about 70 bytes of disk, and an agency that keeps asserting
+  and retracting a fact with many conclusions can add several GB in an hour.
+- **Should each agency have a share of the room?** They all draw on the same quota and memory, so
+  one can use it up. The others' assertions and corrections then get `ERR full`, though they can
+  still retract what they've asserted. Shares would prevent that, but would cap the largest agency,
+  and the owner would have to say whose share a rule's conclusion comes from.
+- **Should a slow assertion be refused?** None is. One that completes 40 million matches of a rule
+  takes 40 seconds, and every other write waits, including a retraction. A time limit would bound
+  the wait, but would refuse true facts.
+- **May the portal be restored from an older backup?** We assume that peers would be told to collect
+  from 0, and agencies to send everything again. A cursor is only refused while it's past the last
+  event. To catch every old one, it would have to name its history, which changes the protocol.
 
 ## Rules that must always hold
 1. A conclusion stands exactly as long as some chain of support reaches a current original fact.
@@ -38,6 +49,9 @@
 - A retracted id still counts toward the agency's quota.
 - A correction that's refused with `ERR full` leaves the old assertion in place. It can still be
   retracted.
+- A correction gets `ERR full` if it leaves more weight standing than both the quota and what stood
+  before.
+- A shutdown waits ten seconds for a write. One that takes longer isn't saved, and gets `ERR down`.
 - Removing a peer's token doesn't retract its assertions.
 - The portal doesn't start if its rules have a mistake, or would make more stand than there's room
   to retract. Removing a rule is never refused for a quota.

@@ -93,7 +93,9 @@ retractions that arrive before their assertions. One that still gets `ERR full` 
 so send it again until it gets `OK`.
 
 A peer's reads take turns, over all of its connections, and a turn lasts until the peer has taken the
-reply. A read may wait a minute for its turn, and take another to be worked out.
+reply. A read may wait a minute for its turn, and take another to be worked out. Nothing limits all
+peers' reads together, so very many peers with very long replies could still take the memory that a
+retraction needs. It's then reset, and has to be sent again.
 
 ## How sure it is
 
@@ -139,7 +141,9 @@ that an earlier release saved.
 - Parsing requests and rules, writing replies, and that a valid assertion is accepted until a quota
   is reached.
 - That what's confirmed survives. Simulations cover races, crashes, power failures and disk faults.
-- That enough memory is kept free for a retraction. test/full.py tries that on the built portal with
-  its memory full, and test/load.py runs it at size.
+- That enough memory is kept free for a retraction. src/reserve.tests tries that on drawn rules,
+  and test/full.py and test/readers.py on the built portal with its memory full. test/load.py runs
+  it at size.
+- That a peer's reads take turns, and are stopped after a minute (slow/endless_read.py).
 
 The portal's replies are also compared with a slow model, over random messages and changes of rules.
