@@ -236,7 +236,6 @@ fn derive(edit state: State, take first: Newcomers, max_weight: Int?) {
   spec was_right = is_right_but_for(state, first)
   var round = first
   while not round.lines.is_empty() {
-    invariant round.are_for(state)
     invariant if was_right { is_right_but_for(state, round) }
 
     round = admit(edit state, round, max_weight)

@@ -198,7 +198,6 @@ fn Newcomers.add_conclusions(
 
   var search = Search(state, applied.premises, bindings)
   while search.next_new_conclusion(applied.conclusion) is some(complete) {
-    invariant identical(search.state, state) and @grew_from(old self, state)
     invariant every values: Bindings {
       if search.leads_to(values) { join.all_stand(state, applied.premises, values) }
     }
@@ -297,8 +296,6 @@ pub fn lower_line(state: State, statement: Statement) -> Line? {
 
   var live = LiveLines(state, statement)
   for _ in 0..max_lines_tried {
-    invariant identical(live.state, state) and live.statement == statement
-
     found = try live.next()
     if found.premises.all(premise => state.is_lower(premise, than: statement)) { return found }
   }
