@@ -1,29 +1,11 @@
 # Notes
 
 ## Open questions about the spec
-- **Who may see what?** The spec has agencies share their facts, and has explanations name other
-  agencies' sources. So every peer that signs in may read every statement, and may assert any. If
-  some statements are confidential, the owner has to say what an explanation may show of them.
-- **Does a statement that rests on several others need all of them?** We say yes. To say that any
-  one will do, an agency makes an assertion for each.
-- **What makes a retraction "later"?** Arrival can't, and agencies' clocks needn't agree. So an
-  agency gives each of its assertions an id, and numbers the versions of it.
-- **How long is the history kept?** For good, since a peer may collect at any time. Nothing erases
-  a household from it. Each event takes about 70 bytes of disk, and an agency that keeps asserting
-  and retracting a fact with many conclusions can add several GB in an hour.
-- **Should each agency have a share of the room?** They all draw on the same quota and memory, so
-  one can use it up. The others' assertions and corrections then get `ERR full`, though they can
-  still retract what they've asserted. Shares would prevent that, but would cap the largest agency,
-  and the owner would have to say whose share a rule's conclusion comes from.
-- **Should a slow assertion be refused?** None is. One that completes 40 million matches of a rule
-  takes 40 seconds, and every other write waits, including a retraction. A time limit would bound
-  the wait, but would refuse true facts.
-- **May the portal be restored from an older backup?** We assume that peers would be told to collect
-  from 0, and agencies to send everything again. A cursor is only refused while it's past the last
-  event. To catch every old one, it would have to name its history, which changes the protocol.
+None.
 
 ## Rules that must always hold
-1. A conclusion stands exactly as long as some chain of support reaches a current original fact.
+1. A statement stands exactly while a chain of rules and assertions that count reaches original
+   facts that count. Nothing ever stands by a disregarded assertion.
 2. Statements that only echo each other in a circle are withdrawn together.
 3. A delayed assertion never undoes its own later retraction.
 4. Nobody but the agency that made an assertion can correct or retract it.
@@ -31,8 +13,16 @@
    happen.
 6. Every explanation leads back to original sources, and was true when the gain or loss happened.
 7. Whatever the portal has confirmed survives a crash, with all that follows from it.
+8. Changing who is trusted never edits or loses an assertion or a retraction.
+9. MINE shows only the caller's ids, and paging lists exactly once each id that stays in the asked
+   state, whatever else is written meanwhile.
 
 ## Other rules
+- Every peer may read every statement, even a peer that's distrusted.
+- The history is kept for good.
+- All agencies share the room, and disregarded assertions take their part of it. So one agency can
+  use it up, and the others can then only retract.
+- A write has no time limit, and other writes wait for it.
 - An assertion whose premises don't all stand is kept, and takes effect whenever they do.
 - The order of an assertion's premises doesn't matter, and nor do repeats. Letter case does.
 - Statements don't contradict each other. If two agencies put a household in different districts,
@@ -53,6 +43,8 @@
   before.
 - A shutdown waits ten seconds for a write. One that takes longer isn't saved, and gets `ERR down`.
 - Removing a peer's token doesn't retract its assertions.
-- The portal doesn't start if its rules have a mistake, or would make more stand than there's room
-  to retract. Removing a rule is never refused for a quota.
+- The portal doesn't start if its rules file has a mistake, or adds rules or trust and would make
+  more stand than there's room to retract. Only taking them away is never refused for a quota.
+- A file adds trust if it drops a `SOURCE` or `DISTRUST` line, or adds to a `SOURCE` line an agency
+  that isn't distrusted. That's so whether or not any kept assertion begins to count.
 - A connection is closed after five minutes of silence.
