@@ -41,6 +41,10 @@ Connect to that port, and send the lines marked `>`:
     FACT low_income(h17) tax t1 1
     OK done 4
 
+**After a restore from an older backup,** tell every peer to discard its copy and collect from 0, and
+every agency to send everything again, retractions included. The portal gives out the lost events'
+numbers again, so it may accept an old cursor, and that peer would miss gains and losses.
+
 ## The protocol
 
 A request is one line. Its reply ends with a line that begins `OK` or `ERR`. A *word* is 1 to 64
