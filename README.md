@@ -45,6 +45,25 @@ Connect to that port, and send the lines marked `>`:
 every agency to send everything again, retractions included. The portal gives out the lost events'
 numbers again, so it may accept an old cursor, and that peer would miss gains and losses.
 
+## Sources
+
+The rules file may also say whose assertions count, on any of its lines:
+
+| Line | What it means |
+|-|-|
+| `SOURCE predicate agency…` | Only these agencies' assertions of the predicate count, whatever its number of arguments. With no agency, only rules can conclude it. A predicate without such a line is open to all |
+| `DISTRUST agency` | None of its assertions count, even where it's a source |
+
+An assertion that doesn't count is *disregarded*. It supports nothing, and neither `WHY` nor
+`SUPPORT` shows it. But it's kept, and versions, corrections, retractions and quotas work as for any
+other. Anyone may use any statement as a premise, and rules may conclude anything.
+
+A restart applies these lines to all kept assertions. Together with any changed rules, that's one
+change, whose cause is `RULES`. Past explanations stay as they were.
+
+A malformed line, or a second `SOURCE` for one predicate, is a mistake. The portal gives the line's
+number, changes nothing and exits with code 2.
+
 ## The protocol
 
 A request is one line. Its reply ends with a line that begins `OK` or `ERR`. A *word* is 1 to 64

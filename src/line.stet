@@ -2,6 +2,7 @@
 import ./assertion { Key, Revision, Version }
 import ./rule { Bindings, Pattern, Rule }
 import ./statement { Premises, Statement, Word, is_short, max_statement_size }
+import ./trust { Trust }
 
 pub type Source = asserted(key: Key, version: Version) | derived(rule: Word)
 
@@ -12,9 +13,11 @@ pub spec fn Line.needs_no_more_than(self, other: Line) -> Bool {
   every premise in @premises { other.premises.has(premise) }
 }
 
-// Returns none for a retraction.
-pub fn of_revision(key: Key, revision: Revision) -> Line? {
+// Returns none for a retraction, or for an assertion that's disregarded.
+pub fn of_revision(key: Key, revision: Revision, trust: Trust) -> Line? {
   asserted = try revision.assertion
+  (agency, _) = key
+  if not trust.counts(agency, asserted.statement) { return none }
   Line {
     statement: asserted.statement,
     premises: asserted.premises,

@@ -1,9 +1,9 @@
 // The line is written as its statement, and then its premises.
 fn follows(written_line: Str, written_rule: Str) -> Bool {
   statements = written_line.words().map(word => Statement(word))
-  rules = rule.parse_file("r: {written_rule}") catch _ { panic("the rule is well formed") }
+  file = rule.parse_file("r: {written_rule}") catch _ { panic("the rule is well formed") }
   premises = Premises(copy statements[1..])
-  Line { statement: statements[0], premises, source: :derived("r") }.follows(rules["r"])
+  Line { statement: statements[0], premises, source: :derived("r") }.follows(file.rules["r"])
 }
 
 test "a line follows a rule if it has just the rule's premises, with one value for each variable" {

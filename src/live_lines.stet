@@ -83,7 +83,7 @@ pub fn LiveLines.next(edit self) -> Line? {
       if (old self).leads_to(line) { @leads_to(line) }
     }
 
-    found = line.of_revision(row.key(), row.value()) else panic("a retraction isn't indexed")
+    found = line.of_revision(row.key(), row.value(), @state.trust) else continue
     if @state.all_stand(found.premises) { return found }
   }
 

@@ -16,7 +16,7 @@ import server/saved_state_disk
 import ./refusal { Refusal }
 import ./quota { Quotas }
 import ./revise
-import ./rule { Rule }
+import ./rule { RulesFile }
 import ./state { State, database }
 import ./statement { Word }
 import ./talk
@@ -45,14 +45,16 @@ fn read_peers() -> config.Tokens {
   tokens
 }
 
-fn read_rules(file: Path) -> Map<Word, Rule> {
+fn read_rules(file: Path) -> RulesFile {
   text = io.read_text(file) catch e { fail config.exit_error(2, "--rules: {e}") }
   rule.parse_file(text) catch e { fail config.exit_error(2, "--rules: {e}") }
 }
 
-fn apply_rules(rulebook: Map<Word, Rule>, quotas: Quotas) {
-  database.change(rules.no_caller(), (state, _) => {
-    revise.configure(edit state, rulebook, quotas)
+fn apply_rules(file: RulesFile, quotas: Quotas) {
+  database.change(rules.no_caller(), (state, tx) => {
+    // An agency that has filled the store mustn't stay trusted for that.
+    if not revise.adds_support(state, file.rules, file.trust) { tx.allow_when_full() }
+    revise.configure(edit state, file.rules, file.trust, quotas)
   }) catch Refusal(_) {
     fail config.exit_error(2, "--rules: these rules would make more stand than there's room for")
   }
@@ -76,12 +78,12 @@ fn main() {
   system.private_file_modes()
   options = cli.read<Options>("portal")
   tokens = read_peers()
-  rulebook = read_rules(options.rules.path())
+  file = read_rules(options.rules.path())
   quotas = Quotas.for_memory(runtime.read(:memory_limit))
   data: Path = options.data?.path() else "data"
   with saved_state.Store = saved_state_disk.open_in(database, data, store_options) {
     database.upkeep().run(() => {
-      apply_rules(rulebook, quotas.as_of_now())
+      apply_rules(file, quotas.as_of_now())
       serve(options.listen, tokens, quotas)
     })
   }

@@ -5,18 +5,20 @@ import ./line { Line }
 import ./rule { Bindings, Rule }
 import ./state { RevisionIndexes, State }
 import ./statement { Statement, Word }
+import ./trust { Trust }
 
 // ## Support
 
-// A line is current if it's the latest revision of an assertion, or an instance of a rule as that
-// reads now. What stands doesn't come into it.
+// A line is current if it's the latest revision of an assertion that counts, or an instance of a
+// rule as that reads now. What stands doesn't come into it.
 pub spec fn is_current(state: State, line: Line) -> Bool {
-  is_line_of(state.revisions, state.rulebook, line)
+  is_line_of(state.revisions, state.rulebook, state.trust, line)
 }
 
 pub spec fn is_line_of(
   revisions: store.Table<Key, Revision, store.InMemory, RevisionIndexes>,
   rulebook: store.Table<Word, Rule>,
+  trust: Trust,
   line: Line,
 ) -> Bool {
   opaque
@@ -26,6 +28,7 @@ pub spec fn is_line_of(
       and latest.assertion is some(asserted)
       and asserted.statement == line.statement
       and asserted.premises == line.premises
+      and trust.accepts(key.0, line.statement)
     :derived(name) => rulebook.row(name) is some(applied)
       and any values: Bindings { line.is_instance(applied, values) }
   }

@@ -32,10 +32,11 @@ pub fn Portal.send(edit self, peer: Word, request: Str) -> Text {
   reply
 }
 
-// Changes the rules, as a restart with this file does.
-pub fn Portal.configure(edit self, file: Str) {
+// Changes the rules and who is trusted, as a restart with this file does.
+pub fn Portal.configure(edit self, text: Str) {
+  file = rule.parse_file(text)
   var draft = copy @state
-  revise.configure(edit draft, rule.parse_file(file), @quotas)
+  revise.configure(edit draft, file.rules, file.trust, @quotas)
   @commit(draft)
 }
 

@@ -9,11 +9,13 @@ import ./rule { Rule }
 import ./state { State }
 import ./statement { Statement, Word }
 import ./support { Newcomers }
+import ./trust { Trust }
 
 pub fn submit(edit state: State, key: Key, revision: Revision, quotas: Quotas) -> Verdict {
   // No other assertion is touched, so nor is another agency's.
   claim state.revisions.differs_only_at((old state).revisions, key)
   claim identical(state.rulebook, (old state).rulebook)
+  claim identical(state.trust, (old state).trust)
 
   spec previous = (old state).revisions.row(key)
   claim if succeeds { result == assertion.judge(previous, revision) }
@@ -51,7 +53,7 @@ pub fn submit(edit state: State, key: Key, revision: Revision, quotas: Quotas) -
   before = copy state
   state.put_revision(key, revision)
   var withdrawn = Set<Statement>()
-  if known is some(earlier) and line.of_revision(key, earlier) is some(ended) {
+  if known is some(earlier) and line.of_revision(key, earlier, state.trust) is some(ended) {
     // If the statement stands by another line, nothing depends on this one.
     if state.line_of(ended.statement) == ended {
       withdrawn = move_or_withdraw(edit state, ended.statement)
@@ -61,7 +63,9 @@ pub fn submit(edit state: State, key: Key, revision: Revision, quotas: Quotas) -
   max_weight = if asserts { quotas.max_weight_after(before) } else { none }
   var newcomers = Newcomers(room_left(state, max_weight))
   newcomers.add_supported(state, withdrawn)
-  if line.of_revision(key, revision) is some(begun) { newcomers.add_if_live(state, begun) }
+  if line.of_revision(key, revision, state.trust) is some(begun) {
+    newcomers.add_if_live(state, begun)
+  }
 
   prove if is_right(before) { is_right_but_for(state, newcomers) }
   derive(edit state, newcomers, max_weight)
@@ -77,21 +81,24 @@ pub fn submit(edit state: State, key: Key, revision: Revision, quotas: Quotas) -
   verdict
 }
 
-// Makes these the portal's rules.
-pub fn configure(edit state: State, rules: Map<Word, Rule>, quotas: Quotas) {
+// Makes these the portal's rules, and says whose assertions count, as one change.
+pub fn configure(edit state: State, rules: Map<Word, Rule>, trust: Trust, quotas: Quotas) {
   claim if succeeds {
     every name: Word { state.rulebook.row(name) == rules.get(name) }
   }
 
+  claim if succeeds { state.trust == trust }
   claim identical(state.revisions, (old state).revisions)
   claim if succeeds and is_right(old state) { is_right(state) }
   claim state.is_weighed_since(old state)
   claim state.history.grew_from((old state).history)
 
   saved = state.rulebook.all().to_map()
-  if saved == rules { return }
+  if saved == rules and state.trust == trust { return }
 
   before = copy state
+  adds_trust = trust.adds_to(state.trust)
+  state.trust = trust
   ended = saved.keys().filter(name => rules.get(name) != saved.get(name))
   begun = rules.keys().filter(name => rules.get(name) != saved.get(name))
   for at, name in ended {
@@ -117,11 +124,13 @@ pub fn configure(edit state: State, rules: Map<Word, Rule>, quotas: Quotas) {
         and if is_current(before, other) { ended.has(name) } else { begun.has(name) })
   }
 
-  withdrawn = withdraw_with_dependents(edit state, support.derived_by(state, ended))
+  withdrawn = withdraw_with_dependents(edit state, support.undermined(state, ended))
 
-  max_weight = if begun.is_empty() { none } else { quotas.max_weight_after(before) }
+  adds = adds_support(before, rules, trust)
+  max_weight = if adds { quotas.max_weight_after(before) } else { none }
   var newcomers = Newcomers(room_left(state, max_weight))
   newcomers.add_supported(state, withdrawn)
+  if adds_trust { newcomers.add_assertions(state) }
   spec returning = newcomers
   for at, name in begun {
     invariant newcomers.grew_from(returning, state)
@@ -132,11 +141,16 @@ pub fn configure(edit state: State, rules: Map<Word, Rule>, quotas: Quotas) {
 
   prove if is_right(before) { is_right_but_for(state, newcomers) }
   derive(edit state, newcomers, max_weight)
-  if quotas.reserve(state) > quotas.reserve(before) and not quotas.has_margin_for(state) {
+  if adds and quotas.reserve(state) > quotas.reserve(before) and not quotas.has_margin_for(state) {
     fail Refusal.full
   }
 
   state.record_since(before, :rules)
+}
+
+// Returns false if the change would only take rules or trust away, which no quota may refuse.
+pub fn adds_support(state: State, rules: Map<Word, Rule>, trust: Trust) -> Bool {
+  trust.adds_to(state.trust) or rules.any((name, rule) => state.rulebook.get(name) != rule)
 }
 
 // Returns those of `others` that would be withdrawn if this statement had no lines at all.

@@ -176,3 +176,54 @@ test "neither an assertion nor a new rule may leave the reserve short, but a rul
   portal.quotas.spare_memory = 0
   portal.configure("")
 }
+
+// ## Trust
+
+test "a change of trust applies to the assertions that are kept" {
+  var portal = Portal {}
+  portal.apply("energy", ["ASSERT 1 1 a(x)", "ASSERT 2 1 c(x) BECAUSE d(x)"])
+  portal.apply("tax", ["ASSERT 1 1 b(x) BECAUSE a(x)", "ASSERT 2 1 a(x) BECAUSE b(x)"])
+  portal.apply("registry", ["ASSERT 1 1 d(x)"])
+  portal.configure("SOURCE a tax")
+  expect portal.standing() == "c(x) d(x)"
+  portal.configure("DISTRUST energy")
+  expect portal.standing() == "d(x)"
+  portal.configure("SOURCE a\nSOURCE c\nr: a(?v) IF d(?v)")
+  expect portal.standing() == "a(x) b(x) d(x)"
+  portal.configure("")
+  expect portal.standing() == "a(x) b(x) c(x) d(x)"
+}
+
+test "a statement whose source is swapped for another, or for a rule, is neither lost nor gained" {
+  var portal = Portal {}
+  portal.apply("energy", ["ASSERT 1 1 a(x)", "ASSERT 2 1 b(x) BECAUSE a(x)"])
+  portal.apply("tax", ["ASSERT 1 1 a(x)", "ASSERT 2 1 c(x)"])
+  for file in ["SOURCE a energy", "SOURCE a tax", "SOURCE a\nr: a(?v) IF c(?v)", ""] {
+    portal.configure(file)
+    expect portal.send("tax", "COLLECT 3") == "OK done 3"
+  }
+}
+
+test "trust can be taken away when there's no room, even if heavier lines take over" {
+  var portal = Portal {}
+  portal.configure("SOURCE a tax energy")
+  portal.apply("energy", ["ASSERT 1 1 a(x)"])
+  portal.apply("tax", ["ASSERT 1 1 b(x)", "ASSERT 2 1 a(x) BECAUSE b(x)"])
+  portal.quotas = Quotas { ids_per_agency: 0, standing_weight: 0, spare_memory: 0 }
+  portal.configure(each("SOURCE a tax", "SOURCE a tax energy\nDISTRUST energy"))
+  expect portal.send("tax", "WHY a(x)")
+    == "ASSERTED a(x) tax 2 1 BECAUSE b(x)\nFACT b(x) tax 1 1\nOK stands"
+}
+
+test "added trust is refused if too much would stand, or the reserve would be short" {
+  var portal = Portal {}
+  portal.apply("energy", ["ASSERT 1 1 discount(h1)", "ASSERT 2 1 discount(h2)"])
+  portal.configure("{heating}\n{each("DISTRUST energy", "SOURCE discount")}")
+  just_enough = portal.quotas.reserve(portal.state) + portal.quotas.margin()
+  portal.quotas = each(room_for(1), Quotas { spare_memory: just_enough })
+  expect portal.configure(heating) fails Refusal.full
+
+  portal.quotas = room_for(2)
+  portal.configure(heating)
+  expect portal.standing() == "discount(h1) discount(h2)"
+}

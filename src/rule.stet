@@ -1,9 +1,12 @@
 // The portal's rules, and the file that configures them. A rule is a line such as
 //
 //     heating: discount(?home) IF lives_in(?home,?district) cold(?district)
+//
+// The file also says who is trusted, in lines such as `SOURCE cold weather` and `DISTRUST energy`.
 part proofs/rule
 
 import ./statement { Statement, Word, arguments_of, predicate_of }
+import ./trust { Trust }
 
 pub type Term = value(Word) | variable(Word)
 
@@ -100,7 +103,15 @@ pub fn Pattern.max_size(self) -> Int {
 
 // ## The rules file
 
-pub type Mistake = malformed | too_many_premises | unbound_variable | repeated_name
+pub data RulesFile { rules: Map<Word, Rule> = Map(), trust: Trust = Trust {} }
+
+pub type Mistake =
+  | malformed
+  | too_many_premises
+  | unbound_variable
+  | repeated_name
+  | malformed_trust
+  | repeated_source
 
 pub data InvalidRule { line_number: Int, mistake: Mistake }
 
@@ -112,34 +123,55 @@ pub InvalidRule is Shown {
       :too_many_premises => "line {at}: a rule may have {statement.max_premises} premises at most"
       :unbound_variable => "line {at}: the conclusion has a variable that no premise has"
       :repeated_name => "line {at}: an earlier rule has the same name"
+      :malformed_trust => "line {at}: expected `SOURCE predicate agency...` or `DISTRUST agency`"
+      :repeated_source => "line {at}: an earlier SOURCE has the same predicate"
     }
   }
 }
 
-// Returns the rules by name. A `#` begins a comment.
-pub fn parse_file(text: Str) -> Map<Word, Rule> {
+// A `#` begins a comment.
+pub fn parse_file(text: Str) -> RulesFile {
   // A rule with no premises would let a conclusion stand without any original fact.
   claim if succeeds {
-    every _, rule in result { rule.premises.size > 0 }
+    every _, rule in result.rules { rule.premises.size > 0 }
   }
 
-  var rules = Map<Word, Rule>()
+  var file = RulesFile {}
   for index, line in text.lines() {
     (code, _) = line.cut('#')
-    if code.is_blank() { continue }
-
     line_number = index + 1
-    (name, rule) = parse_rule(code) catch mistake { fail InvalidRule { line_number, mistake } }
-    if rules.has(name) { fail InvalidRule { line_number, mistake: :repeated_name } }
-    rules[name] = rule
+    file.add_line(code.words().list()) catch mistake { fail InvalidRule { line_number, mistake } }
   }
 
-  rules
+  file
 }
 
-fn parse_rule(line: Str) -> (Word, Rule) {
-  words = line.words().list()
-  [label, first, "IF", _, ..] = words[..] else fail Mistake.malformed
+fn RulesFile.add_line(edit self, words: [Str]) {
+  match words {
+    [] => {}
+    ["SOURCE" | "DISTRUST", ..] => @add_trust(words[0], words[1..])
+    else => {
+      (name, rule) = parse_rule(words)
+      if @rules.has(name) { fail Mistake.repeated_name }
+      @rules[name] = rule
+    }
+  }
+}
+
+fn RulesFile.add_trust(edit self, keyword: Str, words: [Str]) {
+  names = words.map(word => Word.of(word) else fail Mistake.malformed_trust)
+  match (keyword, names[..]) {
+    ("SOURCE", [predicate, ..]) => {
+      if @trust.sources.has(predicate) { fail Mistake.repeated_source }
+      @trust.sources[predicate] = Set.of(names[1..])
+    }
+    ("DISTRUST", [agency]) => @trust.distrusted.add(agency)
+    else => fail Mistake.malformed_trust
+  }
+}
+
+fn parse_rule(words: [Str]) -> (Word, Rule) {
+  [label, first, "IF", _, ..] = words else fail Mistake.malformed
   name = parse_word(label.strip_suffix(":") else fail Mistake.malformed)
   conclusion = parse_pattern(first)
   premises = words[3..].map(word => parse_pattern(word))

@@ -7,6 +7,7 @@ import ./line { Line }
 import ./meaning
 import ./rule { Rule }
 import ./statement { Statement, Word, arguments_of, predicate_of }
+import ./trust { Trust }
 
 pub data RevisionIndexes {
   statement: store.Index<Statement>,
@@ -92,8 +93,9 @@ pub type State {
   // up again.
   pub readonly standing_weight: Int = 0,
 
-  // The rules that `standing` was derived by. They're saved so that a start can tell what changed.
+  // What `standing` was derived by. These two are saved so that a start can tell what changed.
   pub rulebook: store.Table<Word, Rule> = store.Table(),
+  pub trust: Trust = Trust {},
   pub readonly history: History = History.new(),
 }
 
@@ -135,11 +137,12 @@ pub State is saved_state.Stored {
       after.has_current_source(ended.statement)
     })
 
-    // No index leads from a rule to its lines, but rules only change at startup.
-    ended_rules_are_unused = after.rulebook.all_old_rows(before.rulebook, _ => false)
+    // No index leads from a rule or an agency to its lines, but the file only changes at startup.
+    kept_rules = after.rulebook.all_old_rows(before.rulebook, _ => false)
+    follows_file = (kept_rules and after.trust == before.trust)
       or after.standing.all().all(row => after.has_current_source(row.key()))
 
-    is_current = new_lines_are_current and ended_lines_are_gone and ended_rules_are_unused
+    is_current = new_lines_are_current and ended_lines_are_gone and follows_file
     tx.guard_rule("what stands does so by an assertion or a rule as it reads now", is_current)
 
     weight_adds_up = after.standing.total_change(before.standing, weight_of)
@@ -186,7 +189,8 @@ fn happened(event: Event, before: State, after: State) -> Bool {
       and now.version == version
       and (now.assertion is none) == (event.cause is :retracted(_, _))
       and before.revisions.get(key) != now
-    :rules => not after.rulebook.all_changes(before.rulebook, (_, _, _) => false)
+    :rules => after.trust != before.trust
+      or not after.rulebook.all_changes(before.rulebook, (_, _, _) => false)
   }
 
   is_cause_true
@@ -214,7 +218,8 @@ fn State.has_current_source(self, statement: Statement) -> Bool {
   found = @line_of(statement) else return true
   match found.source {
     :asserted(key, version) => @revisions.get(key)
-      == Revision { version, assertion: Assertion { statement, premises: found.premises } }
+        == Revision { version, assertion: Assertion { statement, premises: found.premises } }
+      and @trust.counts(key.0, statement)
     :derived(name) => @rulebook.get(name) is some(applied) and found.follows(applied)
   }
 }

@@ -77,11 +77,18 @@ test "a derived line has to be an instance of its rule" {
 }
 
 test "a derived line can't outlive its rule, or the wording that it had" {
-  rules =
-    rule.parse_file("renamed: both(?w) IF a(?w) b(?w)\nstricter: both(?v) IF a(?v) b(?v) c(?v)")
+  rules = rule.parse_file(
+    "renamed: both(?w) IF a(?w) b(?w)\nstricter: both(?v) IF a(?v) b(?v) c(?v)"
+  ).rules
   expect broken_by(state => state.rulebook.put("r", rules["renamed"])) is none
   expect broken_by(state => state.rulebook.put("r", rules["stricter"])) == out_of_date
   expect broken_by(state => state.rulebook.remove("r")) == out_of_date
+}
+
+test "a statement can't stand by a disregarded assertion" {
+  expect broken_by(state => state.trust.distrusted.add("energy")) is none
+  expect broken_by(state => state.trust.distrusted.add("tax")) == out_of_date
+  expect broken_by(state => state.trust.sources["b"] = Set()) == out_of_date
 }
 
 test "the weight has to move with what stands" {

@@ -90,7 +90,7 @@ pub fn Newcomers.add_consequences(edit self, state: State, premise: Statement) {
       }
     }
 
-    found = line.of_revision(row.key(), row.value()) else panic("a retraction isn't indexed")
+    found = line.of_revision(row.key(), row.value(), state.trust) else continue
     @add_if_live(state, found)
   }
 
@@ -104,6 +104,14 @@ pub fn Newcomers.add_consequences(edit self, state: State, premise: Statement) {
     }
 
     @add_conclusions_from(state, name, applied, premise)
+  }
+}
+
+// Adds all that follows directly from the kept assertions, of which more may count than before.
+pub fn Newcomers.add_assertions(edit self, state: State) {
+  for row in state.revisions.all() {
+    found = line.of_revision(row.key(), row.value(), state.trust) else continue
+    @add_if_live(state, found)
   }
 }
 
@@ -224,13 +232,12 @@ fn Newcomers.add(edit self, found: Line) {
 
 // ## Losing support
 
-// Returns the statements that stand by one of these rules.
-pub fn derived_by(state: State, names: [Word]) -> List<Statement> {
+// Returns the statements that stand by one of these rules, or by an assertion that doesn't count.
+pub fn undermined(state: State, ended_rules: [Word]) -> List<Statement> {
   claim every statement: Statement {
     result.has(statement)
       == (state.standing.row(statement) is some(row)
-        and row.line.source is :derived(name)
-        and names.has(name))
+        and is_undermined(state, row.line, ended_rules))
   }
 
   var found = List<Statement>()
@@ -239,14 +246,20 @@ pub fn derived_by(state: State, names: [Word]) -> List<Statement> {
       found.has(statement)
         == (not _rest.rows_left().has(statement)
           and state.standing.row(statement) is some(done)
-          and done.line.source is :derived(name)
-          and names.has(name))
+          and is_undermined(state, done.line, ended_rules))
     }
 
-    if row.value().line.source is :derived(name) and names.has(name) { found.push(row.key()) }
+    if is_undermined(state, row.value().line, ended_rules) { found.push(row.key()) }
   }
 
   found
+}
+
+fn is_undermined(state: State, line: Line, ended_rules: [Word]) -> Bool {
+  match line.source {
+    :asserted((agency, _), _) => not state.trust.counts(agency, line.statement)
+    :derived(name) => ended_rules.has(name)
+  }
 }
 
 // Returns these statements, and all whose explanations lead through one of them. Any other has a
