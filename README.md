@@ -55,8 +55,9 @@ The rules file may also say whose assertions count, on any of its lines:
 | `DISTRUST agency` | None of its assertions count, even where it's a source |
 
 An assertion that doesn't count is *disregarded*. It supports nothing, and neither `WHY` nor
-`SUPPORT` shows it. But it's kept, and versions, corrections, retractions and quotas work as for any
-other. Anyone may use any statement as a premise, and rules may conclude anything.
+`SUPPORT` shows it. But it's kept, and gets `OK disregarded` in place of `OK applied`. Versions,
+corrections, retractions and quotas work as for any other. Anyone may use any statement as a
+premise, and rules may conclude anything.
 
 A restart applies these lines to all kept assertions. Together with any changed rules, that's one
 change, whose cause is `RULES`. Past explanations stay as they were.
@@ -73,9 +74,9 @@ spaces. An assertion or a rule may have up to 16 premises, and needs all of them
 | Request | What it does | Last line |
 |-|-|-|
 | `AUTH token` | Signs in, and has to come first | `OK name` |
-| `ASSERT id version statement` | States an original fact | `OK applied`, `OK repeated` or `OK stale` |
+| `ASSERT id version statement` | States an original fact | `OK applied`, `OK disregarded`, `OK repeated` or `OK stale` |
 | `ASSERT id version statement BECAUSE premise…` | States something that rests on other statements | The same |
-| `RETRACT id version` | Ends an assertion, even one that hasn't arrived yet | The same |
+| `RETRACT id version` | Ends an assertion, even one that hasn't arrived yet | `OK applied`, `OK repeated` or `OK stale` |
 | `WHY statement` | Explains it by one chain of support | `OK stands` or `OK unsupported` |
 | `SUPPORT statement [skip]` | Lists each line whose premises stand, as `INDEPENDENT`, or `ECHO` if it needs the statement itself | `OK more skip` or `OK done count` |
 | `COLLECT cursor [predicate…]` | Lists the gains and losses after the cursor, for up to 100 predicates or for all | `OK more cursor` or `OK done cursor` |

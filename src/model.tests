@@ -18,10 +18,25 @@ const rule_choices = [
   ("g", "q(?x) IF e(?x,?y) e(?x,?z) e(?z,?y)"),
 ]
 
+const agencies = ["tax", "registry"]
+
+const trust_choices = [
+  "SOURCE p tax",
+  "SOURCE p registry",
+  "SOURCE q",
+  "SOURCE q tax registry",
+  "SOURCE e tax",
+  "DISTRUST tax",
+]
+
 // A retraction says nothing. An assertion says its statement, and then its premises.
 data Message { agency: Text, id: Int, version: Int, says: List<Text> }
 
-data Model { received: List<Message> = [], rules: Map<Text, Text> = Map() }
+data Model {
+  received: List<Message> = [],
+  rules: Map<Text, Text> = Map(),
+  trust: List<Text> = [],  // The file's SOURCE and DISTRUST lines.
+}
 
 // A line of support, as a reply would write it.
 data Reason { statement: Text, premises: List<Text>, text: Text }
@@ -36,12 +51,23 @@ fn Model.current(self) -> List<Message> {
   latest.values()
 }
 
+fn Model.disregards(self, message: Message) -> Bool {
+  statement = message.says.first() else return false
+  @trust.has("DISTRUST {message.agency}") or @trust.any(line => {
+    words = line.words().list()
+    words[0] == "SOURCE"
+      and statement.starts_with("{words[1]}(")
+      and not words[2..].has(message.agency)
+  })
+}
+
 // Returns what the sender should be told.
 fn Model.receive(edit self, message: Message) -> Text {
   known = @current().filter(other => other.agency == message.agency and other.id == message.id)
   @received.push(message)
-  [earlier] = known[..] else return "applied"
-  if not @current().has(earlier) { return "applied" }
+  accepted = if @disregards(message) { "disregarded" } else { "applied" }
+  [earlier] = known[..] else return accepted
+  if not @current().has(earlier) { return accepted }
   if earlier.version > message.version or earlier.says.is_empty() != message.says.is_empty() {
     return "stale"
   }
@@ -56,6 +82,7 @@ fn Model.reasons(self) -> List<Reason> {
   var reasons = List<Reason>()
   for message in @current() {
     statement = message.says.first() else continue
+    if @disregards(message) { continue }
     premises = Set.of(message.says[1..]).keys().sorted()
     origin = "{statement} {message.agency} {message.id} {message.version}"
     text = if premises.is_empty() {
@@ -183,17 +210,33 @@ fn check_pages(edit rng: random.Rng, edit portal: Portal, collected: Str) {
   expect pages == expected
 }
 
+fn Model.change_a_rule(edit self, edit rng: random.Rng) {
+  (name, rule) = rule_choices[rng.below(rule_choices.size)]
+  if @rules.get(name) == rule { @rules.swap_remove(name) } else { @rules[name] = rule }
+}
+
+// Adds, replaces or removes the line about one predicate or agency.
+fn Model.change_trust(edit self, edit rng: random.Rng) {
+  line = trust_choices[rng.below(trust_choices.size)]
+  @trust.retain(other => other.words().get(1) != line.words().get(1))
+  if rng.below(3) > 0 { @trust.push(line) }
+}
+
 // Takes a random step in both, and returns how an event's cause would describe it.
 fn take_step(edit rng: random.Rng, now: Int, edit model: Model, edit portal: Portal) -> Text {
-  if rng.below(8) == 0 {
-    (name, rule) = rule_choices[rng.below(rule_choices.size)]
-    if model.rules.get(name) == rule {
-      model.rules.swap_remove(name)
-    } else {
-      model.rules[name] = rule
-    }
+  changes_rules = rng.below(8) == 0
+  trust_changes = if rng.below(if changes_rules { 2 } else { 10 }) == 0 {
+    1 + rng.below(3)
+  } else {
+    0
+  }
 
-    portal.configure(model.rules.map((label, text) => "{label}: {text}").join("\n"))
+  if changes_rules or trust_changes > 0 {
+    if changes_rules { model.change_a_rule(edit rng) }
+    for _ in 0..trust_changes { model.change_trust(edit rng) }
+
+    lines = model.trust + model.rules.map((label, text) => "{label}: {text}")
+    portal.configure(lines.join("\n"))
     return "RULES"
   }
 
@@ -202,7 +245,7 @@ fn take_step(edit rng: random.Rng, now: Int, edit model: Model, edit portal: Por
 
   // Versions rise slowly, and some messages are delayed, so there are both ties and stale ones.
   version = now / 8 + rng.below(3)
-  message = Message { agency: ["tax", "registry"][rng.below(2)], id: rng.below(4), version, says }
+  message = Message { agency: agencies[rng.below(2)], id: rng.below(4), version, says }
   verdict = model.receive(message)
   verb = if says.is_empty() { "RETRACT" } else { "ASSERT" }
   if says.size > 1 { says.insert(1, "BECAUSE") }

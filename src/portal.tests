@@ -24,7 +24,7 @@ pub fn Portal.send(edit self, peer: Word, request: Str) -> Text {
         return "ERR {e.name}"
       }
 
-      "OK {verdict.name}"
+      protocol.confirmation(verdict, peer, revision, draft.trust)
     }
   }
 

@@ -1,8 +1,9 @@
-// Parses a line into a request. README.md lists the commands.
-import ./assertion { Assertion, Revision }
+// Parses a line into a request, and words the reply to a write. README.md lists the commands.
+import ./assertion { Assertion, Revision, Verdict }
 import ./history { EventNumber }
 import ./refusal { Refusal }
 import ./statement { Premises, Statement, Word }
+import ./trust { Trust }
 
 // There's room for a statement and all of its premises, each at its longest.
 pub const max_line_size = 16 << 10
@@ -68,6 +69,11 @@ fn parse_word(word: Str) -> Word { Word.of(word) else fail Refusal.bad }
 fn parse_statement(word: Str) -> Statement { Statement.of(word) else fail Refusal.bad }
 
 fn parse_number(word: Str) -> Int { word.parse_digits(10) else fail Refusal.bad }
+
+pub fn confirmation(verdict: Verdict, agency: Word, revision: Revision, trust: Trust) -> Text {
+  is_disregarded = revision.assertion is some(made) and not trust.counts(agency, made.statement)
+  if verdict is :applied and is_disregarded { "OK disregarded" } else { "OK {verdict.name}" }
+}
 
 test "a command with bad arguments is refused" {
   line = each(

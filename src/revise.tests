@@ -227,3 +227,13 @@ test "added trust is refused if too much would stand, or the reserve would be sh
   portal.configure(heating)
   expect portal.standing() == "discount(h1) discount(h2)"
 }
+
+test "a disregarded assertion is held to the same quotas as any other" {
+  var portal = Portal { quotas: Quotas { ids_per_agency: 1 } }
+  portal.configure("DISTRUST energy")
+  expect portal.send("energy", "ASSERT 1 1 a(x)") == "OK disregarded"
+  expect portal.send("energy", "ASSERT 2 1 a(x)") == "ERR full"
+  portal.quotas.spare_memory = 0
+  expect portal.send("energy", "ASSERT 1 2 a(y)") == "ERR full"
+  portal.apply("energy", ["RETRACT 1 2"])
+}

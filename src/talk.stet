@@ -121,7 +121,7 @@ fn answer(query: Query) -> Text {
 
 fn submit(key: Key, revision: Revision, quotas: Quotas) -> Text {
   quotas_now = quotas.as_of_now()
-  verdict = database.change(rules.no_caller(), (state, tx) => {
+  (verdict, reply) = database.change(rules.no_caller(), (state, tx) => {
     // A full store mustn't keep a wrong conclusion standing.
     claim before revise.submit(draft, _, _, _) {
       if revision.assertion is none and draft.revisions.row(key)?.assertion is not none {
@@ -133,9 +133,10 @@ fn submit(key: Key, revision: Revision, quotas: Quotas) -> Text {
       tx.allow_when_full()
     }
 
-    revise.submit(edit state, key, revision, quotas_now)
+    verdict = revise.submit(edit state, key, revision, quotas_now)
+    (verdict, protocol.confirmation(verdict, key.0, revision, state.trust))
   })
 
   if verdict is :conflicting { fail Refusal.conflict }
-  "OK {verdict.name}"
+  reply
 }
