@@ -62,8 +62,10 @@ premise, and rules may conclude anything.
 A restart applies these lines to all kept assertions. Together with any changed rules, that's one
 change, whose cause is `RULES`. Past explanations stay as they were.
 
-A malformed line, or a second `SOURCE` for one predicate, is a mistake. The portal gives the line's
-number, changes nothing and exits with code 2.
+A malformed line, a second `SOURCE` for one predicate, or an agency that has no token and has never
+used an id is a mistake. The portal gives the line's number, changes nothing and exits with code 2.
+It also exits with 2 if added rules or trust would make more stand than there's room for. A restart
+that only takes them away is never refused for a quota.
 
 ## The protocol
 

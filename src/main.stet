@@ -50,6 +50,14 @@ fn read_rules(file: Path) -> RulesFile {
   rule.parse_file(text) catch e { fail config.exit_error(2, "--rules: {e}") }
 }
 
+fn check_agencies(file: RulesFile, tokens: config.Tokens) {
+  peers = Set.of(tokens.names())
+  saved = database.state()
+  file.check_agencies(name => peers.has(name) or saved.revisions.count_under(name) > 0) catch e {
+    fail config.exit_error(2, "--rules: {e}")
+  }
+}
+
 fn apply_rules(file: RulesFile, quotas: Quotas) {
   database.change(rules.no_caller(), (state, tx) => {
     // An agency that has filled the store mustn't stay trusted for that.
@@ -83,6 +91,7 @@ fn main() {
   data: Path = options.data?.path() else "data"
   with saved_state.Store = saved_state_disk.open_in(database, data, store_options) {
     database.upkeep().run(() => {
+      check_agencies(file, tokens)
       apply_rules(file, quotas.as_of_now())
       serve(options.listen, tokens, quotas)
     })

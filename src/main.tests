@@ -8,11 +8,14 @@ const peers = ["registry", "tax", "energy"]
 
 fn token_of(peer: Str) -> Text { "the-test-token-of-{peer}" }
 
+fn tokens_for(names: [Str]) -> Text {
+  "PEERS={names.map(peer => "{peer}:{token_of(peer)}").join(",")}"
+}
+
 fn with_server(scenario: fn()) {
-  tokens = peers.map(peer => "{peer}:{token_of(peer)}").join(",")
   scenarios.run(
     main,
-    settings: ["--listen", "127.0.0.1:8090", "--rules", "rules.txt", "PEERS={tokens}"],
+    settings: ["--listen", "127.0.0.1:8090", "--rules", "rules.txt", tokens_for(peers)],
     files: [("rules.txt", "heating: discount(?home) IF lives_in(?home,north)")],
     scenario,
   )
@@ -250,5 +253,53 @@ test "a reply isn't held back for the requests that were sent after it" {
     batch = List.filled_by(30, i => "RETRACT t{i} 1\n").join("")
     expect write_bytes("tax", batch, 10s).bytes() == "OK applied\n"
     set_disk_fault(:ok)
+  })
+}
+
+// ## Trust
+
+const sample_rules = """
+  heating: discount(?home,heating) IF lives_in(?home,?district) cold(?district) low_income(?home)
+  hardship: discount(?home,heating) IF hardship(?home)
+  transit: discount(?home,transit) IF low_income(?home)
+  """
+
+// Restarts the portal with the sample rules, and then these lines.
+fn restart_with(lines: Str, token_holders: [Str] = peers) {
+  scenarios.write_file("rules.txt", "{sample_rules}\n{lines}")
+  start([tokens_for(token_holders)])
+}
+
+fn expect_mistake(lines: Str, line_number: Int, token_holders: [Str] = peers) {
+  send_sigterm()
+  since = scenarios.checkpoint()
+  restart_with(lines, token_holders)
+  expect since.exit_codes() == [2] and since.was_logged("line {line_number}:")
+}
+
+test "the file may name an agency that has a token or has used an id, and no other" {
+  with_server(() => {
+    expect send("tax", "RETRACT t1 1") == "OK applied"
+    expect send("registry", "ASSERT r1 1 a(x)") == "OK applied"
+    keyword = each("SOURCE b registry", "DISTRUST")
+    stranger = each("energy", "ta", "Tax")
+    expect_mistake("SOURCE a\n{keyword} {stranger}\nDISTRUST {stranger}", 5, ["registry"])
+
+    restart_with("{keyword} tax\nSOURCE c new", ["registry", "new"])
+    expect send("registry", "COLLECT 1") == "OK done 1"
+  })
+}
+
+test "whatever fails during a restart, a change of trust is told once, and loses no assertion" {
+  with_server(() => {
+    expect send("tax", "ASSERT t1 1 a(x)") == "OK applied"
+    send_sigterm()
+    scenarios.write_file("rules.txt", "DISTRUST tax")
+    simulate(() => start([]))
+    expect headlines("a") == "GAINED a(x), LOST a(x)"
+
+    power_loss()
+    restart_with("")
+    expect headlines("a") == "GAINED a(x), LOST a(x), GAINED a(x)"
   })
 }

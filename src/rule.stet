@@ -103,7 +103,11 @@ pub fn Pattern.max_size(self) -> Int {
 
 // ## The rules file
 
-pub data RulesFile { rules: Map<Word, Rule> = Map(), trust: Trust = Trust {} }
+pub data RulesFile {
+  rules: Map<Word, Rule> = Map(),
+  trust: Trust = Trust {},
+  agency_lines: Map<Word, Int> = Map(),  // The number of the first line that names each agency.
+}
 
 pub type Mistake =
   | malformed
@@ -112,6 +116,7 @@ pub type Mistake =
   | repeated_name
   | malformed_trust
   | repeated_source
+  | unknown_agency
 
 pub data InvalidRule { line_number: Int, mistake: Mistake }
 
@@ -125,6 +130,7 @@ pub InvalidRule is Shown {
       :repeated_name => "line {at}: an earlier rule has the same name"
       :malformed_trust => "line {at}: expected `SOURCE predicate agency...` or `DISTRUST agency`"
       :repeated_source => "line {at}: an earlier SOURCE has the same predicate"
+      :unknown_agency => "line {at}: an agency here has no token, and has never used an id"
     }
   }
 }
@@ -140,16 +146,25 @@ pub fn parse_file(text: Str) -> RulesFile {
   for index, line in text.lines() {
     (code, _) = line.cut('#')
     line_number = index + 1
-    file.add_line(code.words().list()) catch mistake { fail InvalidRule { line_number, mistake } }
+    file.add_line(code.words().list(), line_number) catch mistake {
+      fail InvalidRule { line_number, mistake }
+    }
   }
 
   file
 }
 
-fn RulesFile.add_line(edit self, words: [Str]) {
+// A misspelled name would withdraw all that the real source has said, or leave a bad peer trusted.
+pub fn RulesFile.check_agencies(self, is_known: fn(Word) -> Bool) {
+  for agency, line_number in @agency_lines {
+    if not is_known(agency) { fail InvalidRule { line_number, mistake: :unknown_agency } }
+  }
+}
+
+fn RulesFile.add_line(edit self, words: [Str], line_number: Int) {
   match words {
     [] => {}
-    ["SOURCE" | "DISTRUST", ..] => @add_trust(words[0], words[1..])
+    ["SOURCE" | "DISTRUST", ..] => @add_trust(words[0], words[1..], line_number)
     else => {
       (name, rule) = parse_rule(words)
       if @rules.has(name) { fail Mistake.repeated_name }
@@ -158,14 +173,18 @@ fn RulesFile.add_line(edit self, words: [Str]) {
   }
 }
 
-fn RulesFile.add_trust(edit self, keyword: Str, words: [Str]) {
+fn RulesFile.add_trust(edit self, keyword: Str, words: [Str], line_number: Int) {
   names = words.map(word => Word.of(word) else fail Mistake.malformed_trust)
   match (keyword, names[..]) {
     ("SOURCE", [predicate, ..]) => {
       if @trust.sources.has(predicate) { fail Mistake.repeated_source }
       @trust.sources[predicate] = Set.of(names[1..])
+      for agency in names[1..] { _ = @agency_lines.get_or_insert(agency, line_number) }
     }
-    ("DISTRUST", [agency]) => @trust.distrusted.add(agency)
+    ("DISTRUST", [agency]) => {
+      @trust.distrusted.add(agency)
+      _ = @agency_lines.get_or_insert(agency, line_number)
+    }
     else => fail Mistake.malformed_trust
   }
 }
