@@ -82,6 +82,7 @@ spaces. An assertion or a rule may have up to 16 premises, and needs all of them
 | `WHY statement` | Explains it by one chain of support | `OK stands` or `OK unsupported` |
 | `SUPPORT statement [skip]` | Lists each line whose premises stand, as `INDEPENDENT`, or `ECHO` if it needs the statement itself | `OK more skip` or `OK done count` |
 | `COLLECT cursor [predicate…]` | Lists the gains and losses after the cursor, for up to 100 predicates or for all | `OK more cursor` or `OK done cursor` |
+| `MINE state [id]` | Lists the caller's ids in that state, or in any for `ALL`, in byte order, after the given id | `OK more id` or `OK done` |
 
 **Versions.** An id is a word that the agency chooses, and a version is a whole number. The highest
 version under an id counts, and a retraction wins a tie. To correct an assertion, send its id with a
@@ -95,6 +96,15 @@ statement got, or for a loss, the support that it had until then. Its lines are:
     FACT statement agency id version
     ASSERTED statement agency id version BECAUSE premise…
     DERIVED statement rule BECAUSE premise…
+
+**An agency's own assertions.** `MINE` gives each id one line, for its latest version, in the first
+of these forms that fits. Their first words are the states, and `MISSING` names the premises that
+don't stand. For the next page, send the id from `OK more`.
+
+    RETRACTED id version
+    DISREGARDED id version statement [BECAUSE premise…]
+    WAITING id version statement BECAUSE premise… MISSING premise…
+    LIVE id version statement [BECAUSE premise…]
 
 **Errors.** These leave the connection open: `bad` (an argument), `conflict` (the version was used
 for a different assertion), `full` (a quota), `ahead` (the cursor is past the last event), `slow` (a

@@ -12,6 +12,13 @@ pub data Assertion { statement: Statement, premises: Premises }
 // One version of what an agency says under an id. A retraction has no assertion.
 pub data Revision { version: Version, assertion: Assertion? }
 
+// What has become of the latest revision under an id.
+pub type Status =
+  | retracted
+  | disregarded  // It doesn't count.
+  | waiting      // It counts, but some of its premises don't stand.
+  | live
+
 pub type Verdict =
   | applied      // It takes the place of the known revision.
   | repeated     // It is the known revision.

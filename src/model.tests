@@ -163,6 +163,26 @@ fn check_queries(edit portal: Portal, reasons: [Reason]) {
   }
 }
 
+fn Model.mine_line(self, message: Message, stands: Set<Text>) -> Text {
+  statement = message.says.first() else return "RETRACTED {message.id} {message.version}"
+  premises = Set.of(message.says[1..]).keys().sorted()
+  because = if premises.is_empty() { "" } else { " BECAUSE {premises.join(" ")}" }
+  said = "{message.id} {message.version} {statement}{because}"
+  if @disregards(message) { return "DISREGARDED {said}" }
+  missing = premises.filter(premise => not stands.has(premise))
+  if missing.is_empty() { "LIVE {said}" } else { "WAITING {said} MISSING {missing.join(" ")}" }
+}
+
+fn check_mine(edit rng: random.Rng, edit portal: Portal, model: Model, stands: Set<Text>) {
+  agency = agencies[rng.below(2)]
+  own = model.current().filter(message => message.agency == agency).sorted_by(message => message.id)
+  lines = own.map(message => "{model.mine_line(message, stands)}\n")
+  for word in ["ALL", "RETRACTED", "DISREGARDED", "WAITING", "LIVE"] {
+    expected = lines.filter(line => word == "ALL" or line.starts_with(word))
+    expect portal.send(Word(agency), "MINE {word}") == "{expected.join("")}OK done"
+  }
+}
+
 // The events have to be just the difference between the two, with the losses first.
 fn check_events(page: Str, cursor: Int, cause: Str, before: [Reason], after: [Reason]) -> Int {
   lost = standing(before).difference(standing(after)).keys().sorted()
@@ -262,6 +282,7 @@ test "the portal agrees with the model after every step" (seed: u64) {
     cause = take_step(edit rng, now, edit model, edit portal)
     after = model.reasons()
     check_queries(edit portal, after)
+    check_mine(edit rng, edit portal, model, standing(after))
 
     page = portal.send("peer", "COLLECT {cursor}")
     cursor = check_events(page, cursor, cause, before, after)

@@ -18,7 +18,7 @@ pub data Portal {
 pub fn Portal.send(edit self, peer: Word, request: Str) -> Text {
   var draft = copy @state
   reply = match protocol.parse(request) {
-    :query(query) => queries.answer(draft, query, @page) catch e { return "ERR {e.name}" }
+    :query(query) => queries.answer(draft, peer, query, @page) catch e { return "ERR {e.name}" }
     :submit(id, revision) => {
       verdict = revise.submit(edit draft, (peer, id), revision, @quotas) catch e {
         return "ERR {e.name}"

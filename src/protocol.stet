@@ -1,5 +1,5 @@
 // Parses a line into a request, and words the reply to a write. README.md lists the commands.
-import ./assertion { Assertion, Revision, Verdict }
+import ./assertion { Assertion, Revision, Status, Verdict }
 import ./history { EventNumber }
 import ./refusal { Refusal }
 import ./statement { Premises, Statement, Word }
@@ -16,6 +16,7 @@ pub type Query =
   | why(Statement)
   | support(statement: Statement, skip: Int)
   | collect(cursor: EventNumber, predicates: Set<Word>)
+  | mine(status: Status?, after: Word?)
 
 // Returns the token in a connection's first line.
 pub fn parse_sign_in(line: [u8]) -> Str {
@@ -35,7 +36,9 @@ pub fn parse(line: [u8]) -> Request {
     ["SUPPORT", statement] => :query(:support(parse_statement(statement), 0))
     ["SUPPORT", statement, skip] => :query(:support(parse_statement(statement), parse_number(skip)))
     ["COLLECT", cursor, ..] => :query(:collect(parse_number(cursor), parse_predicates(words[2..])))
-    ["ASSERT" | "RETRACT" | "WHY" | "SUPPORT" | "COLLECT", ..] => fail Refusal.bad
+    ["MINE", status] => :query(:mine(parse_status(status), none))
+    ["MINE", status, after] => :query(:mine(parse_status(status), parse_word(after)))
+    ["ASSERT" | "RETRACT" | "WHY" | "SUPPORT" | "COLLECT" | "MINE", ..] => fail Refusal.bad
     else => fail Refusal.unknown
   }
 }
@@ -64,6 +67,13 @@ fn parse_predicates(words: [Str]) -> Set<Word> {
   Set.of(words.map(word => parse_word(word)))
 }
 
+// Returns none for ALL.
+fn parse_status(word: Str) -> Status? {
+  status = Status.all.first_where(one => one.name.upper_ascii() == word)
+  if status is none and word != "ALL" { fail Refusal.bad }
+  status
+}
+
 fn parse_word(word: Str) -> Word { Word.of(word) else fail Refusal.bad }
 
 fn parse_statement(word: Str) -> Statement { Statement.of(word) else fail Refusal.bad }
@@ -84,6 +94,12 @@ test "a command with bad arguments is refused" {
     "COLLECT -1",
     "COLLECT 0 a(x)",
     "COLLECT 0{" a".repeat(101)}",
+    "MINE",
+    "MINE all",
+    "MINE live",
+    "MINE r1",
+    "MINE ALL a(x)",
+    "MINE LIVE r1 r2",
     "RETRACT r1",
     "RETRACT r1 1 a(x)",
     "ASSERT r1 1",

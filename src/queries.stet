@@ -3,6 +3,7 @@ import ./history { Cause, EventNumber, History }
 import ./line { Line }
 import ./live_lines { LiveLines }
 import ./meaning { is_grounded, is_live }
+import ./mine
 import ./protocol { Query }
 import ./refusal { Refusal }
 import ./revise
@@ -12,11 +13,12 @@ import ./statement { Statement, Word }
 // A page of events or lines ends once it reaches either limit. An explanation is never cut short.
 pub data PageLimits { items: Size = 1_000, bytes: Size = 256 << 10 }
 
-pub fn answer(state: State, query: Query, limits: PageLimits) -> Text {
+pub fn answer(state: State, peer: Word, query: Query, limits: PageLimits) -> Text {
   match query {
     :why(statement) => why(state, statement)
     :support(statement, skip) => list_support(state, statement, skip, limits)
     :collect(cursor, predicates) => collect(state.history, cursor, predicates, limits)
+    :mine(status, after) => mine.answer(state, mine.Asked { agency: peer, status, after }, limits)
   }
 }
 

@@ -104,14 +104,14 @@ fn respond(edit connection: listener.Connection, peer: Word, line: [u8], quotas:
 // peer's reads take turns, or they could use up what's kept free for retractions.
 fn send_answer(edit connection: listener.Connection, peer: Word, query: Query) {
   _ = slots.run_when_free(peer, () => 1, read_time_limit, () => {
-    connection.send(answer(query) + "\n")
+    connection.send(answer(peer, query) + "\n")
   }) else fail Refusal.slow
 }
 
-fn answer(query: Query) -> Text {
+fn answer(peer: Word, query: Query) -> Text {
   tasks.limit_waits(read_time_limit, () => {
     store.read_state(database.state(), state => {
-      queries.answer(state, query, queries.PageLimits {})
+      queries.answer(state, peer, query, queries.PageLimits {})
     }) catch error.Error(failure) {
       if tasks.is_canceled() { fail Refusal.slow }
       fail failure
