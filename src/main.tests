@@ -271,7 +271,7 @@ fn restart_with(lines: Str, token_holders: [Str] = peers) {
 }
 
 fn expect_mistake(lines: Str, line_number: Int, token_holders: [Str] = peers) {
-  send_sigterm()
+  if scenarios.program_is_running() { send_sigterm() }
   since = scenarios.checkpoint()
   restart_with(lines, token_holders)
   expect since.exit_codes() == [2] and since.was_logged("line {line_number}:")
@@ -302,4 +302,139 @@ test "whatever fails during a restart, a change of trust is told once, and loses
     restart_with("")
     expect headlines("a") == "GAINED a(x), LOST a(x), GAINED a(x)"
   })
+}
+
+test "an agency's pages are its own, while others write under the same ids" {
+  with_server(() => {
+    expect send("tax", "ASSERT 1 1 a(x)") == "OK applied"
+    (mine, _, _) = simulate(
+      only: [],
+      () => tasks.all(
+        () => send("tax", "MINE LIVE"),
+        () => send("tax", "RETRACT 0 1"),
+        () => send("energy", "ASSERT 1 2 b(x)"),
+      ),
+    )
+    expect mine == "LIVE 1 1 a(x)\nOK done"
+  })
+}
+
+// Each part goes on from the one before.
+test "the owner's cases for sources and MINE" {
+  set_time_limit(120s)
+  with_server(() => {
+    check_that_only_sources_count()
+    check_each_form_of_mine()
+    check_a_new_source()
+    check_distrust()
+    check_a_disregarded_correction()
+    check_a_full_page()
+    check_mistakes()
+  })
+}
+
+const two_sources = "SOURCE low_income tax energy\nSOURCE discount"
+
+fn check_that_only_sources_count() {
+  restart_with("SOURCE low_income tax\nSOURCE discount")
+  expect send("energy", "ASSERT e1 1 low_income(h1)") == "OK disregarded"
+  expect send("energy", "ASSERT e1 1 low_income(h1)") == "OK repeated"
+  expect send("energy", "ASSERT e2 1 discount(h1,heating) BECAUSE low_income(h1)")
+    == "OK disregarded"
+  expect send("energy", "COLLECT 0") == "OK done 0"
+
+  expect send("tax", "ASSERT t1 1 low_income(h1)") == "OK applied"
+  expect send("tax", "SUPPORT low_income(h1)")
+    == "INDEPENDENT FACT low_income(h1) tax t1 1\nOK done 1"
+  expect send("tax", "WHY discount(h1,transit)").ends_with("\nOK stands")
+  expect send("tax", "WHY discount(h1,heating)") == "OK unsupported"
+}
+
+fn check_each_form_of_mine() {
+  expect send("energy", "ASSERT e3 1 tariff(h1) BECAUSE low_income(h1)") == "OK applied"
+  expect send("energy", "ASSERT e10 1 rebate(h1) BECAUSE meter(h1) low_income(h1)") == "OK applied"
+  expect send("energy", "RETRACT e4 2") == "OK applied"
+  expect send("energy", "MINE ALL") == """
+    DISREGARDED e1 1 low_income(h1)
+    WAITING e10 1 rebate(h1) BECAUSE low_income(h1) meter(h1) MISSING meter(h1)
+    DISREGARDED e2 1 discount(h1,heating) BECAUSE low_income(h1)
+    LIVE e3 1 tariff(h1) BECAUSE low_income(h1)
+    RETRACTED e4 2
+    OK done
+    """
+  expect send("energy", "MINE DISREGARDED e1")
+    == "DISREGARDED e2 1 discount(h1,heating) BECAUSE low_income(h1)\nOK done"
+  expect send("registry", "MINE ALL") == "OK done"
+  expect send("registry", "MINE") == "ERR bad" and send("registry", "MINE all") == "ERR bad"
+}
+
+// Returns the first line of each event after the cursor.
+fn events_after(cursor: Int) -> Text {
+  send("energy", "COLLECT {cursor}")
+    .lines()
+    .filter(line => line.cut(' ').0 is "GAINED" | "LOST")
+    .join(", ")
+}
+
+fn check_a_new_source() {
+  expect send("tax", "RETRACT t1 2") == "OK applied"
+  expect events_after(3) == "LOST discount(h1,transit) 4, LOST low_income(h1) 5, LOST tariff(h1) 6"
+
+  restart_with(two_sources)
+  expect events_after(6)
+    == "GAINED discount(h1,transit) 7, GAINED low_income(h1) 8, GAINED tariff(h1) 9"
+  expect send("tax", "COLLECT 6 discount") == "{seventh_event}\nOK done 9"
+}
+
+const seventh_event = """
+  GAINED discount(h1,transit) 7
+  CAUSE 4 RULES
+  DERIVED discount(h1,transit) transit BECAUSE low_income(h1)
+  FACT low_income(h1) energy e1 1
+  """
+
+fn check_distrust() {
+  expect send("tax", "ASSERT t1 3 low_income(h1)") == "OK applied"
+  restart_with("{two_sources}\nDISTRUST energy")
+  expect send("tax", "COLLECT 9") == """
+    LOST tariff(h1) 10
+    CAUSE 5 RULES
+    ASSERTED tariff(h1) energy e3 1 BECAUSE low_income(h1)
+    FACT low_income(h1) energy e1 1
+    OK done 10
+    """
+  expect send("tax", "WHY low_income(h1)") == "FACT low_income(h1) tax t1 3\nOK stands"
+  expect send("tax", "COLLECT 6 discount") == "{seventh_event}\nOK done 10"
+
+  expect send("energy", "RETRACT e3 2") == "OK applied"
+  restart_with(two_sources)
+  expect send("energy", "ASSERT e3 1 tariff(h1) BECAUSE low_income(h1)") == "OK stale"
+  expect send("energy", "COLLECT 10") == "OK done 10"
+}
+
+fn check_a_disregarded_correction() {
+  expect send("registry", "ASSERT r1 1 hardship(h2)") == "OK applied"
+  expect send("registry", "WHY discount(h2,heating)").ends_with("\nOK stands")
+  expect send("registry", "ASSERT r1 2 low_income(h2)") == "OK disregarded"
+  expect events_after(12) == "LOST discount(h2,heating) 13, LOST hardship(h2) 14"
+}
+
+fn check_a_full_page() {
+  ids = List.filled_by(1_000, i => "p{i.zero_pad(3)}")
+  for id in ids { expect send("registry", "RETRACT {id} 1") == "OK applied" }
+
+  page = ids.map(id => "RETRACTED {id} 1\n").join("")
+  expect send("registry", "MINE RETRACTED") == "{page}OK done"
+  expect send("registry", "MINE ALL") == "{page}OK more p999"
+  expect send("registry", "MINE ALL p999") == "DISREGARDED r1 2 low_income(h2)\nOK done"
+}
+
+fn check_mistakes() {
+  for mistake in ["SOURCE cold enrgy", "SOURCE discount", "DISTRUST"] {
+    expect_mistake("{two_sources}\n{mistake}", 6)
+  }
+
+  restart_with(two_sources, ["registry", "energy"])
+  expect send("energy", "WHY low_income(h1)").ends_with("\nOK stands")
+  expect send("energy", "COLLECT 14") == "OK done 14"
 }
