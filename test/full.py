@@ -158,7 +158,25 @@ def check_early_retraction():
         stop()
 
 
+def check_distrust(arguments):
+    """An agency has filled the memory, and all that stands is its own."""
+    shutil.rmtree("data", ignore_errors=True)
+    start("")
+    try:
+        count, refusals = send_until_refused(lambda i: f"ASSERT s{i} 1 s({i}{arguments})")
+        assert refusals == {"ERR full"}, refusals
+        fill_memory()
+
+        stop()
+        timed(f"{count} statements, distrusted", lambda: start("DISTRUST registry"))
+        assert Peer("tax").count_events("s") == (count, count)
+    finally:
+        stop()
+
+
 if __name__ == "__main__":
+    check_distrust("")
+    check_distrust(f",{'a' * 64}" * 7)
     check_early_retraction()
     check_spare_rule()
     check_many_lines()

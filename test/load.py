@@ -67,6 +67,15 @@ class Peer:
             _, state, cursor = lines[-1].split()
         return gained, lost
 
+    def count_mine(self, state):
+        ids, ending = [], "OK more "
+        while ending != "OK done":
+            *lines, ending = self.ask(f"MINE {state} {ending.removeprefix('OK more ')}")
+            assert ending.startswith("OK"), ending
+            ids += [line.split()[1] for line in lines]
+        assert ids == sorted(set(ids))
+        return len(ids)
+
 
 def apply_from_many(name, requests, peers=64):
     def work(first):
@@ -118,6 +127,22 @@ def check_a_district():
     assert timed("collect it all", lambda: peer.count_events("discount")) == (2 * homes, 2 * homes)
 
 
+def check_distrust():
+    """Goes on from the circle, whose links are all of tax's ids."""
+    assert timed("list what waits", lambda: Peer("tax").count_mine("WAITING")) == SIZE
+    assert timed("find none live", lambda: Peer("tax").ask("MINE LIVE")) == ["OK done"]
+    Peer().apply("ASSERT ground 3 link(0)")
+
+    stop()
+    timed("restart without trust", lambda: start(f"{RULES}DISTRUST tax"))
+    assert Peer().ask("WHY link(1)") == ["OK unsupported"]
+    assert Peer("tax").count_mine("DISREGARDED") == SIZE
+
+    stop()
+    timed("restart with trust", lambda: start(f"{RULES}SOURCE link tax registry"))
+    assert Peer("tax").count_mine("LIVE") == SIZE
+
+
 def check_the_longest_line():
     longest = [f"{i:p>64}({','.join(['a' * 64] * 8)})" for i in range(17)]
     peer = Peer()
@@ -136,5 +161,6 @@ if __name__ == "__main__":
         check_the_longest_line()
         check_a_circle()
         check_a_district()
+        check_distrust()
     finally:
         stop()
