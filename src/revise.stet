@@ -87,18 +87,18 @@ pub fn configure(edit state: State, rules: Map<Word, Rule>, trust: Trust, quotas
     every name: Word { state.rulebook.row(name) == rules.get(name) }
   }
 
-  claim if succeeds { state.trust == trust }
+  claim if succeeds { state.trust.value == trust }
   claim identical(state.revisions, (old state).revisions)
   claim if succeeds and is_right(old state) { is_right(state) }
   claim state.is_weighed_since(old state)
   claim state.history.grew_from((old state).history)
 
   saved = state.rulebook.all().to_map()
-  if saved == rules and state.trust == trust { return }
+  if saved == rules and state.trust.value == trust { return }
 
   before = copy state
   adds_trust = trust.adds_to(state.trust)
-  state.trust = trust
+  state.trust = Frozen.of(trust)
   ended = saved.keys().filter(name => rules.get(name) != saved.get(name))
   begun = rules.keys().filter(name => rules.get(name) != saved.get(name))
   for at, name in ended {

@@ -95,7 +95,7 @@ pub type State {
 
   // What `standing` was derived by. These two are saved so that a start can tell what changed.
   pub rulebook: store.Table<Word, Rule> = store.Table(),
-  pub trust: Trust = Trust {},
+  pub trust: Frozen<Trust> = Frozen.of(Trust {}),
   pub readonly history: History = History.new(),
 }
 

@@ -86,9 +86,10 @@ test "a derived line can't outlive its rule, or the wording that it had" {
 }
 
 test "a statement can't stand by a disregarded assertion" {
-  expect broken_by(state => state.trust.distrusted.add("energy")) is none
-  expect broken_by(state => state.trust.distrusted.add("tax")) == out_of_date
-  expect broken_by(state => state.trust.sources["b"] = Set()) == out_of_date
+  harmless = rule.parse_file("DISTRUST energy\nSOURCE b tax").trust
+  harmful = rule.parse_file(each("DISTRUST tax", "SOURCE b")).trust
+  expect broken_by(state => state.trust = Frozen.of(harmless)) is none
+  expect broken_by(state => state.trust = Frozen.of(harmful)) == out_of_date
 }
 
 test "the weight has to move with what stands" {
