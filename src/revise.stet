@@ -52,6 +52,16 @@ pub fn submit(edit state: State, key: Key, revision: Revision, quotas: Quotas) -
 
   before = copy state
   state.put_revision(key, revision)
+
+  // Only the lines under this id have changed.
+  prove every other: Line {
+    if other.source is :asserted(under, _) and under == key {
+      is_current(state, other) == (line.of_revision(key, revision, state.trust) == other)
+    } else {
+      is_current(state, other) == is_current(before, other)
+    }
+  }
+
   var withdrawn = Set<Statement>()
   if known is some(earlier) and line.of_revision(key, earlier, state.trust) is some(ended) {
     // If the statement stands by another line, nothing depends on this one.
@@ -89,6 +99,15 @@ pub fn configure(edit state: State, rules: Map<Word, Rule>, trust: Trust, quotas
 
   claim if succeeds { state.trust.value == trust }
   claim identical(state.revisions, (old state).revisions)
+
+  // No quota refuses a change that only takes rules or trust away.
+  claim if only_takes_away(old state, rules, trust) { succeeds }
+
+  // Any other keeps what stands within its quota, or no further over.
+  claim if succeeds and not only_takes_away(old state, rules, trust) {
+    state.standing_weight <= max(quotas.standing_weight, (old state).standing_weight)
+  }
+
   claim if succeeds and is_right(old state) { is_right(state) }
   claim state.is_weighed_since(old state)
   claim state.history.grew_from((old state).history)
@@ -119,9 +138,14 @@ pub fn configure(edit state: State, rules: Map<Word, Rule>, trust: Trust, quotas
 
   prove every name: Word { state.rulebook.row(name) == rules.get(name) }
   prove every other: Line {
-    is_current(state, other) == is_current(before, other)
-      or (other.source is :derived(name)
-        and if is_current(before, other) { ended.has(name) } else { begun.has(name) })
+    is_current(state, other) == is_current(before, other) or match other.source {
+      :asserted(key, _) => if is_current(before, other) {
+        not state.trust.accepts(key.0, other.statement)
+      } else {
+        adds_trust
+      }
+      :derived(name) => if is_current(before, other) { ended.has(name) } else { begun.has(name) }
+    }
   }
 
   withdrawn = withdraw_with_dependents(edit state, support.undermined(state, ended))
@@ -148,8 +172,14 @@ pub fn configure(edit state: State, rules: Map<Word, Rule>, trust: Trust, quotas
   state.record_since(before, :rules)
 }
 
+spec fn only_takes_away(state: State, rules: Map<Word, Rule>, trust: Trust) -> Bool {
+  trust.is_within(state.trust) and every name, rule in rules { state.rulebook.row(name) == rule }
+}
+
 // Returns false if the change would only take rules or trust away, which no quota may refuse.
 pub fn adds_support(state: State, rules: Map<Word, Rule>, trust: Trust) -> Bool {
+  claim result == not only_takes_away(state, rules, trust)
+
   trust.adds_to(state.trust) or rules.any((name, rule) => state.rulebook.get(name) != rule)
 }
 

@@ -138,12 +138,12 @@ pub InvalidRule is Shown {
 // A `#` begins a comment.
 pub fn parse_file(text: Str) -> RulesFile {
   // A rule with no premises would let a conclusion stand without any original fact.
-  claim if succeeds {
-    every _, rule in result.rules { rule.premises.size > 0 }
-  }
+  claim if succeeds { result.rules_have_premises() }
 
   var file = RulesFile {}
   for index, line in text.lines() {
+    invariant file.rules_have_premises()
+
     (code, _) = line.cut('#')
     line_number = index + 1
     file.add_line(code.words().list(), line_number) catch mistake {
@@ -154,6 +154,10 @@ pub fn parse_file(text: Str) -> RulesFile {
   file
 }
 
+spec fn RulesFile.rules_have_premises(self) -> Bool {
+  every _, rule in @rules { rule.premises.size > 0 }
+}
+
 // A misspelled name would withdraw all that the real source has said, or leave a bad peer trusted.
 pub fn RulesFile.check_agencies(self, is_known: fn(Word) -> Bool) {
   for agency, line_number in @agency_lines {
@@ -162,6 +166,8 @@ pub fn RulesFile.check_agencies(self, is_known: fn(Word) -> Bool) {
 }
 
 fn RulesFile.add_line(edit self, words: [Str], line_number: Int) {
+  claim if (old self).rules_have_premises() { @rules_have_premises() }
+
   match words {
     [] => {}
     ["SOURCE" | "DISTRUST", ..] => @add_trust(words[0], words[1..], line_number)

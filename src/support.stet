@@ -109,7 +109,22 @@ pub fn Newcomers.add_consequences(edit self, state: State, premise: Statement) {
 
 // Adds all that follows directly from the kept assertions, of which more may count than before.
 pub fn Newcomers.add_assertions(edit self, state: State) {
+  claim @grew_from(old self, state)
+  claim if @room is none { succeeds }
+  claim every other: Line {
+    if succeeds and is_live(state, other) and other.source is :asserted(_, _) {
+      @covers(state, other.statement)
+    }
+  }
+
   for row in state.revisions.all() {
+    invariant @grew_from(old self, state)
+    invariant every other: Line {
+      if is_live(state, other) and other.source is :asserted(key, _) {
+        _rest.rows_left().has(key) or @covers(state, other.statement)
+      }
+    }
+
     found = line.of_revision(row.key(), row.value(), state.trust) else continue
     @add_if_live(state, found)
   }
