@@ -81,6 +81,28 @@ spec fn only_echoes(state: State, circle: [Statement]) -> Bool {
   }
 }
 
+// ## Echoes
+
+// Some chain of support for the statement has no line for `omitted`.
+pub spec fn would_stand_without(state: State, statement: Statement, omitted: Statement) -> Bool {
+  any steps: Int { is_supported_without(state, statement, omitted, steps) }
+}
+
+pub spec fn is_supported_without(
+  state: State,
+  statement: Statement,
+  omitted: Statement,
+  steps: Int,
+) -> Bool {
+  decreases steps
+
+  steps > 0 and statement != omitted and any line: Line {
+    line.statement == statement and is_current(state, line) and every premise in line.premises {
+      is_supported_without(state, premise, omitted, steps - 1)
+    }
+  }
+}
+
 // ## What every change keeps true
 
 pub spec fn is_right(state: State) -> Bool { is_grounded(state) and is_complete(state) }

@@ -2,7 +2,7 @@
 import ./history { Cause, EventNumber, History }
 import ./line { Line }
 import ./live_lines { LiveLines }
-import ./meaning { is_grounded, is_live }
+import ./meaning { is_grounded, is_live, is_right, would_stand_without }
 import ./mine
 import ./protocol { Query }
 import ./refusal { Refusal }
@@ -45,7 +45,6 @@ fn explanation(state: State, statement: Statement) -> List<Line> {
   line.explain(statement, asked => state.line_of(asked))
 }
 
-// A line is an echo if one of its premises stands only because the statement itself does.
 fn list_support(state: State, statement: Statement, skip: Int, limits: PageLimits) -> Text {
   var lines = List<Line>(), passed = 0, bytes = 0, has_more = false
   var live = LiveLines(state, statement)
@@ -59,18 +58,34 @@ fn list_support(state: State, statement: Statement, skip: Int, limits: PageLimit
     }
   }
 
-  var premises = Set<Statement>()
-  for found in lines { premises.extend(found.premises) }
-
-  falling = revise.falling_with(state, statement, premises)
-
   var page = ""
-  for found in lines {
-    is_echo = found.premises.any(premise => falling.has(premise))
-    page.add("{if is_echo { "ECHO" } else { "INDEPENDENT" }} {found.written()}\n")
+  for at, is_echo in are_echoes(state, statement, lines) {
+    page.add("{if is_echo { "ECHO" } else { "INDEPENDENT" }} {lines[at].written()}\n")
   }
 
   "{page}OK {if has_more { "more" } else { "done" }} {passed}"
+}
+
+// A line is an echo if one of its premises stands only because the statement itself does.
+fn are_echoes(state: State, statement: Statement, lines: [Line]) -> List<Bool> {
+  claim succeeds and result.size == lines.size and every at, found in lines {
+    if is_right(state) and is_live(state, found) {
+      result[at]
+        == any premise in found.premises { not would_stand_without(state, premise, statement) }
+    }
+  }
+
+  var premises = Set<Statement>()
+  for at, found in lines {
+    invariant every done in lines[..at] {
+      every premise in done.premises { premises.has(premise) }
+    }
+
+    premises.extend(found.premises)
+  }
+
+  falling = revise.falling_with(state, statement, premises)
+  lines.map(found => found.premises.any(premise => falling.has(premise)))
 }
 
 fn collect(past: History, cursor: EventNumber, predicates: Set<Word>, limits: PageLimits) -> Text {

@@ -1,8 +1,10 @@
 // Applies what an agency says, or a change of rules, and all that follows from it. Each edits a
 // draft of the State, which is discarded if it fails.
+part proofs/revise
+
 import ./assertion { Key, Revision, Verdict }
 import ./line { Line }
-import ./meaning { is_current, is_grounded, is_live, is_right }
+import ./meaning { is_current, is_grounded, is_live, is_right, would_stand_without }
 import ./quota { Quotas }
 import ./refusal { Refusal }
 import ./rule { Rule }
@@ -185,20 +187,61 @@ pub fn adds_support(state: State, rules: Map<Word, Rule>, trust: Trust) -> Bool 
 
 // Returns those of `others` that would be withdrawn if this statement had no lines at all.
 pub fn falling_with(state: State, statement: Statement, others: Set<Statement>) -> Set<Statement> {
-  if others.is_empty() or not state.stands(statement) { return Set() }
-  if not support.with_dependents(state, [statement]).has_any(others) { return Set() }
+  claim succeeds and every other in result { others.has(other) }
+  claim succeeds and every other in others {
+    if is_right(state) and state.holds(other) {
+      result.has(other) == not would_stand_without(state, other, statement)
+    }
+  }
+
+  if not explains_any(state, statement, others) { return Set() }
+
+  draft = without(state, statement)
+  proof if is_right(state) { dry_run_is_exact(state, draft, statement) }
+  others.filter(other => not draft.stands(other))
+}
+
+// Returns whether the statement is in the explanation of one of the others.
+fn explains_any(state: State, statement: Statement, others: Set<Statement>) -> Bool {
+  claim if result { state.holds(statement) }
+  claim every other in others {
+    if not result and is_grounded(state) and state.holds(other) {
+      would_stand_without(state, other, statement)
+    }
+  }
+
+  if others.is_empty() { return false }
+  if not state.stands(statement) {
+    proof if is_grounded(state) { undoubted_would_stand(state, state, statement, [statement]) }
+    return false
+  }
+
+  dependents = support.with_dependents(state, [statement])
+  proof if is_grounded(state) {
+    undoubted_would_stand(state, state, statement, dependents.keys())
+  }
+
+  dependents.has_any(others)
+}
+
+// A dry run, which returns the state as it would be if this statement had no lines.
+fn without(state: State, statement: Statement) -> State {
+  proved require state.holds(statement)
+  claim succeeds and has_same_lines(result, state)
+  claim succeeds and if is_right(state) { is_right_without(result, statement) }
 
   var draft = copy state
-
-  // allow(lost-edit): this is a dry run
   withdrawn = withdraw_with_dependents(edit draft, [statement])
   var round = Newcomers(none)
   round.add_supported(draft, withdrawn)
   loop {
-    invariant round.are_for(draft)
+    invariant round.are_for(draft) and has_same_lines(draft, state) and not draft.holds(statement)
+    invariant if is_right(state) {
+      is_grounded(draft) and covers_all_but(round, draft, statement)
+    }
 
     round.leave_out(statement)
-    if round.lines.is_empty() { return others.filter(other => not draft.stands(other)) }
+    if round.lines.is_empty() { return draft }
 
     round = admit(edit draft, round, none)
   }
@@ -228,6 +271,7 @@ fn move_or_withdraw(edit state: State, statement: Statement) -> Set<Statement> {
 fn withdraw_with_dependents(edit state: State, unsupported: [Statement]) -> Set<Statement> {
   proved require every statement in unsupported { state.holds(statement) }
   claim state.is_weighed_since(old state)
+  claim every statement in unsupported { result.has(statement) }
   claim if is_grounded_but_for(old state, unsupported) { is_grounded(state) }
   claim every other: Statement {
     state.holds(other) == ((old state).holds(other) and not result.has(other))
@@ -294,6 +338,16 @@ fn admit(edit state: State, round: Newcomers, max_weight: Int?) -> Newcomers {
   proved require round.are_for(state)
   claim if succeeds { result.are_for(state) }
   claim if succeeds and is_right_but_for(old state, round) { is_right_but_for(state, result) }
+
+  // The same goes for a dry run that leaves one statement out.
+  claim if is_grounded(old state) { is_grounded(state) }
+  claim every statement: Statement { state.holds(statement) == round.covers(old state, statement) }
+  claim every omitted: Statement {
+    if succeeds and covers_all_but(round, old state, omitted) {
+      covers_all_but(result, state, omitted)
+    }
+  }
+
   claim state.is_weighed_since(old state)
   claim if max_weight is none { succeeds }
 
