@@ -10,6 +10,7 @@ import server/saved_state
 import server/slots
 import server/store
 import ./assertion { Key, Revision }
+import ./mine
 import ./protocol { Query }
 import ./queries
 import ./refusal { Refusal }
@@ -39,6 +40,13 @@ pub fn handle_connection(
   claim before State.put_revision(_, key, _) {
     any auth_throttle.verify_token_text(_, _, known) returned outcome {
       outcome is :valid(name) and name == key.0 and identical(known, tokens)
+    }
+  }
+
+  // MINE is asked about that name alone.
+  claim before mine.answer(_, asked, _) {
+    any auth_throttle.verify_token_text(_, _, known) returned outcome {
+      outcome is :valid(name) and name == asked.agency and identical(known, tokens)
     }
   }
 
