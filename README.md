@@ -116,7 +116,9 @@ read ran out of time) and `down` (the store failed, so send it again). These clo
 An agency may use a million ids. About 800,000 short statements may stand, or 50,000 for each GB of
 memory (`STET_MEMORY`) if that's fewer. A change and all that follows from it are saved as one, and
 other writes wait meanwhile, which is about 20 seconds to withdraw 600,000 statements, or 35 if they
-all have to be derived again by a longer chain.
+all have to be derived again by a longer chain. A restart takes about 15 seconds to distrust 780,000
+facts, and 30 to trust them again. `MINE` reads through the agency's ids until its page is full, which
+takes about 3 seconds for a million.
 
 A fifth of the memory is kept free so that any retraction fits. So is 1 to 20 KB for each premise of
 an assertion, depending on its length, and as much for each premise of the heaviest rule that could
@@ -135,16 +137,18 @@ retraction needs. It's then reset, and has to be sent again.
 
 ## How sure it is
 
-**Proved,** for every write and every change of rules:
-- A statement stands just when some chain of current assertions and rules leads from it to original
-  facts. So nothing stands without support, nothing with support is left out, and statements that
-  only echo each other are withdrawn together. [src/meaning.stet](src/meaning.stet) has the exact
-  words.
+**Proved,** for every write and every change of rules or trust:
+- A statement stands just when some chain of rules and current assertions that count leads from it
+  to original facts that count. So nothing stands without support or by a disregarded assertion,
+  nothing with support is left out, and statements that only echo each other are withdrawn together.
+  [src/meaning.stet](src/meaning.stet) has the exact words.
+- A change of rules or trust edits no assertion or retraction. If it only takes them away, no quota
+  refuses it. Any other leaves the weight of what stands within the quota, or no further over.
 - Under one id, a lower version never replaces a higher one, and only a higher version undoes a
   retraction.
 - A message that isn't refused is applied just when it's later than the one that's known, and
-  otherwise changes nothing. It touches no rule, and no other id of any agency. It's called a repeat
-  just when it's the same as the known one, and no quota refuses a repeat or a stale message.
+  otherwise changes nothing. It touches no rule, no trust and no other id of any agency. It's called
+  a repeat just when it's the same as the known one, and no quota refuses a repeat or a stale message.
 - Only a peer's request changes an assertion, and only under the name that its token belongs to. A
   connection signs in once.
 - No quota refuses the retraction of a known id, and the retraction of a current assertion tells the
@@ -153,10 +157,16 @@ retraction needs. It's then reset, and has to be sent again.
   or correction takes it over the quota, or further over.
 - Nothing in the history is ever edited or removed, and what's added is numbered after all the rest.
 
-It's also proved that the lines found for `WHY` begin with the statement, are all true now, and have
-one for each premise, down to original facts.
+And for reads:
+- The lines found for `WHY` begin with the statement, are all true now, and have one for each
+  premise, down to original facts. None is a disregarded assertion.
+- The search behind `ECHO` finds just what would stand without the statement. So a line whose
+  premises stand is judged an echo just when one of them has no chain of support without it.
+- `MINE` finds only ids of the peer that signed in, which are in the asked state and after the given
+  id. They're in rising order, and none is passed over. It reports more just when one is left after
+  the page's last.
 
-**Where the proofs stop.** They begin at a request or a rule that has been parsed, and end before
+**Where the proofs stop.** They begin at a request or a file that has been parsed, and end before
 the reply is written. They take the library's word for its tables, its saving and its check of a
 token. They're about calls that finish, so they don't rule out a panic or running out of memory,
 which saves nothing. They follow a store from when it's empty, and nothing checks afresh the data
@@ -164,16 +174,18 @@ that an earlier release saved.
 
 **Checked on every write,** which isn't saved otherwise:
 - A change's events are just the difference in what stands, each once, with the losses first and
-  with a request or change of rules that it really had as their cause.
+  with a request or change of rules or trust that it really had as their cause.
 - The history gets each line that a statement comes to stand by, and no other.
 - What's proved of versions, the weight and the history is checked again. So is that each statement
   that stands has a line whose premises stand, that those lines form no circle, and that each is a
-  current assertion or an instance of a rule as it reads now. That nothing with support is left out
-  is only proved, since to check it would mean deriving everything twice.
+  current assertion that counts or an instance of a rule as it reads now. That nothing with support
+  is left out is only proved, since to check it would mean deriving everything twice.
 
 **Only tested:**
 - Reading the history for `COLLECT`: its cursors, pages, predicates and explanations.
-- What `SUPPORT` lists, and which lines it calls echoes.
+- Which lines `SUPPORT` lists.
+- The wording of `MINE`'s lines, the size of its pages, and following them while others write.
+- Reading `SOURCE` and `DISTRUST` lines, finding their mistakes, and when a reply is `OK disregarded`.
 - Parsing requests and rules, writing replies, and that a valid assertion is accepted until a quota
   is reached.
 - That what's confirmed survives. Simulations cover races, crashes, power failures and disk faults.
@@ -182,4 +194,5 @@ that an earlier release saved.
   it at size.
 - That a peer's reads take turns, and are stopped after a minute (slow/endless_read.py).
 
-The portal's replies are also compared with a slow model, over random messages and changes of rules.
+The portal's replies are also compared with a slow model, over random messages and changes of rules
+and trust.
