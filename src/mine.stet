@@ -39,7 +39,6 @@ fn find_page(state: State, asked: Asked, limits: PageLimits) -> Page {
 
   var listed = List<Listed>(), bytes = 0
   for row in take rows {
-    invariant is_listing(state, asked, listed)
     invariant every id: Word {
       if _rest.rows_left().has((asked.agency, id)) {
         is_beyond(listed, id)

@@ -324,6 +324,7 @@ fn derive(edit state: State, take first: Newcomers, max_weight: Int?) {
   spec was_right = is_right_but_for(state, first)
   var round = first
   while not round.lines.is_empty() {
+    // Once a round is empty, nothing is left that's wrong.
     invariant if was_right { is_right_but_for(state, round) }
 
     round = admit(edit state, round, max_weight)

@@ -142,8 +142,6 @@ pub fn parse_file(text: Str) -> RulesFile {
 
   var file = RulesFile {}
   for index, line in text.lines() {
-    invariant file.rules_have_premises()
-
     (code, _) = line.cut('#')
     line_number = index + 1
     file.add_line(code.words().list(), line_number) catch mistake {

@@ -57,7 +57,6 @@ pub fn Newcomers.add_supported(edit self, state: State, statements: Set<Statemen
   }
 
   for statement in statements {
-    invariant @grew_from(old self, state)
     invariant every other: Line {
       if is_live(state, other) and statements.has(other.statement) {
         _rest.has(other.statement) or @covers(state, other.statement)
@@ -118,7 +117,6 @@ pub fn Newcomers.add_assertions(edit self, state: State) {
   }
 
   for row in state.revisions.all() {
-    invariant @grew_from(old self, state)
     invariant every other: Line {
       if is_live(state, other) and other.source is :asserted(key, _) {
         _rest.rows_left().has(key) or @covers(state, other.statement)

@@ -104,7 +104,6 @@ proof fn explanation_avoids(
   decreases steps
 
   if draft.standing.row(statement) is some(row) {
-    prove is_current(state, row.line)
     prove every premise in row.line.premises {
       meaning.is_supported_without(state, premise, omitted, steps - 1)
     } by {
