@@ -1,13 +1,16 @@
 # Notes
 
 ## Open questions about the spec
-None.
+- May a forgotten id start again from a low version? The ticket for `FORGET` lets an agency use the
+  id again, and names no version. But the portal can't tell such an assertion from a delayed one,
+  so rule 3 wins: the id needs a higher version than its retraction had, or it gets `OK stale`.
+  The price is that `FORGET` doesn't erase the id. It and that version stay on disk for good.
 
 ## Rules that must always hold
 1. A statement stands exactly while a chain of rules and assertions that count reaches original
    facts that count. Nothing ever stands by a disregarded assertion.
 2. Statements that only echo each other in a circle are withdrawn together.
-3. A delayed assertion never undoes its own later retraction.
+3. A delayed assertion never undoes its own later retraction, even once the id is forgotten.
 4. Nobody but the agency that made an assertion can correct or retract it.
 5. A peer that collects is told of each gain and loss once, in order, and of nothing that didn't
    happen.
@@ -16,12 +19,15 @@ None.
 8. Changing who is trusted never edits or loses an assertion or a retraction.
 9. MINE shows only the caller's ids, and paging lists exactly once each id that stays in the asked
    state, whatever else is written meanwhile.
+10. An agency can forget only its own ids, and only those that are retracted.
+11. Forgetting an id makes nothing stand or fall, and changes nothing that a peer collects,
+    including past explanations that name the id.
 
 ## Other rules
 - Every peer may read every statement, even a peer that's distrusted.
 - The history is kept for good.
 - All agencies share the room, and disregarded assertions take their part of it. So one agency can
-  use it up, and the others can then only retract.
+  use it up, and the others can then only retract and forget.
 - A write has no time limit, and other writes wait for it.
 - An assertion whose premises don't all stand is kept, and takes effect whenever they do.
 - The order of an assertion's premises doesn't matter, and nor do repeats. Letter case does.
@@ -36,7 +42,11 @@ None.
 - A cursor belongs with its predicates. A peer that adds a predicate collects that one from 0.
 - SUPPORT lists a rule's line once, however many ways the rule matches the same premises.
 - SUPPORT's pages are counted afresh each time, so a change between two may shift them.
-- A retracted id still counts toward the agency's quota.
+- A retracted id counts toward the agency's quota until the agency forgets it.
+- A repeated or stale retraction of a forgotten id gets `OK repeated` or `OK stale`, and the id stays
+  forgotten. One with a higher version uses the id again.
+- An agency that has forgotten all of its ids has still used one, so the rules file may name it
+  without a token.
 - A correction that's refused with `ERR full` leaves the old assertion in place. It can still be
   retracted.
 - A correction gets `ERR full` if it leaves more weight standing than both the quota and what stood
