@@ -93,6 +93,18 @@ test "an assertion that arrives after its retraction is ignored, even after a po
   })
 }
 
+test "a delayed assertion is ignored after its id is forgotten, even after a power failure" {
+  with_server(() => {
+    expect send("registry", "RETRACT r1 2") == "OK applied"
+    expect send("registry", "FORGET r1") == "OK forgotten"
+    power_loss()
+    start([])
+    expect send("registry", "ASSERT r1 1 lives_in(h17,north)") == "OK stale"
+    expect send("registry", "MINE ALL") == "OK done"
+    expect send("registry", "ASSERT r1 3 lives_in(h17,north)") == "OK applied"
+  })
+}
+
 test "an agency's retraction doesn't touch another's assertion with the same id" {
   with_server(() => {
     expect send("registry", "ASSERT 1 1 lives_in(h17,north)") == "OK applied"

@@ -26,6 +26,10 @@ pub fn Portal.send(edit self, peer: Word, request: Str) -> Text {
 
       protocol.confirmation(verdict, peer, revision, draft.trust)
     }
+    :forget(id) => {
+      revise.forget(edit draft, (peer, id)) catch e { return "ERR {e.name}" }
+      "OK forgotten"
+    }
   }
 
   @commit(draft)

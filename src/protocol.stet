@@ -10,7 +10,7 @@ pub const max_line_size = 16 << 10
 
 const max_predicates = 100
 
-pub type Request = submit(id: Word, revision: Revision) | query(Query)
+pub type Request = submit(id: Word, revision: Revision) | forget(id: Word) | query(Query)
 
 pub type Query =
   | why(Statement)
@@ -32,13 +32,15 @@ pub fn parse(line: [u8]) -> Request {
     })
     ["RETRACT", id, version] =>
       :submit(parse_word(id), Revision { version: parse_number(version), assertion: none })
+    ["FORGET", id] => :forget(parse_word(id))
     ["WHY", statement] => :query(:why(parse_statement(statement)))
     ["SUPPORT", statement] => :query(:support(parse_statement(statement), 0))
     ["SUPPORT", statement, skip] => :query(:support(parse_statement(statement), parse_number(skip)))
     ["COLLECT", cursor, ..] => :query(:collect(parse_number(cursor), parse_predicates(words[2..])))
     ["MINE", status] => :query(:mine(parse_status(status), none))
     ["MINE", status, after] => :query(:mine(parse_status(status), parse_word(after)))
-    ["ASSERT" | "RETRACT" | "WHY" | "SUPPORT" | "COLLECT" | "MINE", ..] => fail Refusal.bad
+    ["ASSERT" | "RETRACT" | "FORGET" | "WHY" | "SUPPORT" | "COLLECT" | "MINE", ..] =>
+      fail Refusal.bad
     else => fail Refusal.unknown
   }
 }
@@ -102,6 +104,9 @@ test "a command with bad arguments is refused" {
     "MINE LIVE r1 r2",
     "RETRACT r1",
     "RETRACT r1 1 a(x)",
+    "FORGET",
+    "FORGET r1 1",
+    "FORGET a(x)",
     "ASSERT r1 1",
     "ASSERT r/1 1 a(x)",
     "ASSERT r1 -1 a(x)",

@@ -40,7 +40,7 @@ pub fn submit(edit state: State, key: Key, revision: Revision, quotas: Quotas) -
   claim state.history.grew_from((old state).history)
 
   known = state.revisions.get(key)
-  verdict = assertion.judge(known, revision)
+  verdict = assertion.judge(state.latest(key), revision)
   if verdict is not :applied { return verdict }
 
   (agency, _) = key
@@ -91,6 +91,13 @@ pub fn submit(edit state: State, key: Key, revision: Revision, quotas: Quotas) -
   })
 
   verdict
+}
+
+// Takes a retracted id out of the agency's list and its quota.
+pub fn forget(edit state: State, key: Key) {
+  known = state.revisions.get(key) else return
+  if known.assertion is not none { fail Refusal.current }
+  state.move_to_forgotten(key, known.version)
 }
 
 // Makes these the portal's rules, and says whose assertions count, as one change.

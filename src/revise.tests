@@ -113,6 +113,44 @@ test "the reserve has room for the lines that a retraction moves statements to" 
   expect portal.quotas.reserve(portal.state) == portal.quotas.standing_weight
 }
 
+// ## Forgetting
+
+test "a forgotten id isn't listed, and its versions are judged as before" {
+  var portal = Portal {}
+  portal.apply("tax", ["ASSERT 1 4 a(x)", "RETRACT 1 5"])
+  expect portal.send("tax", "FORGET 1") == "OK forgotten"
+
+  // The late retraction comes first, in case it lowers the version that the others are judged by.
+  for delayed in ["RETRACT 1 0", "ASSERT 1 1 b(x)", "ASSERT 1 4 a(x)", "ASSERT 1 5 a(x)"] {
+    expect portal.send("tax", delayed) == "OK stale"
+  }
+
+  expect portal.send("tax", "RETRACT 1 5") == "OK repeated"
+  expect portal.send("tax", "MINE ALL") == "OK done" and portal.standing() == ""
+
+  portal.apply("tax", ["ASSERT 1 6 a(x)", "ASSERT 2 1 b(x)"])
+  expect portal.send("tax", "MINE ALL") == "LIVE 1 6 a(x)\nLIVE 2 1 b(x)\nOK done"
+}
+
+test "an id that's forgotten a second time keeps its later retraction's version" {
+  var portal = Portal {}
+  for version in [1, Int.max_value()] {
+    portal.apply("tax", ["RETRACT 1 {version}"])
+    expect portal.send("tax", "FORGET 1") == "OK forgotten"
+    expect portal.send("tax", "ASSERT 1 {version} a(x)") == "OK stale"
+  }
+}
+
+test "a distrusted agency with no room can forget an id, which then needs room as a new one does" {
+  var portal = Portal {}
+  portal.configure("DISTRUST tax")
+  portal.apply("tax", ["RETRACT 1 1"])
+  portal.quotas = each(Quotas { ids_per_agency: 0 }, Quotas { spare_memory: 0 })
+  expect portal.send("tax", "FORGET 1") == "OK forgotten"
+  expect portal.send("tax", each("ASSERT 1 2 a(x)", "RETRACT 1 2")) == "ERR full"
+  expect portal.send("tax", "ASSERT 1 1 a(x)") == "OK stale"
+}
+
 // ## Rules
 
 const heating = "heating: discount(?home) IF lives_in(?home,?district) cold(?district)"

@@ -1,7 +1,7 @@
 // The saved data.
 import server/saved_state
 import server/store
-import ./assertion { Assertion, Key, Revision }
+import ./assertion { Assertion, Key, Revision, Version }
 import ./history { Cause, Difference, Event, History }
 import ./line { Line }
 import ./meaning
@@ -82,10 +82,13 @@ pub StandingIndexes is store.Indexes<Statement, Standing> {
 }
 
 pub type State {
-  // The latest revision under each id that an agency has used. A retraction is kept for good,
-  // since there's no telling how long an assertion may be delayed.
+  // The latest revision under each id that an agency has used, and hasn't forgotten.
   pub readonly revisions: store.Table<Key, Revision, store.InMemory, RevisionIndexes> =
     store.Table(),
+
+  // The version of each id's retraction when it was last forgotten. That's kept for good, since
+  // there's no telling how long an assertion may be delayed. No quota bounds it, so it's on disk.
+  pub readonly forgotten: store.Table<Key, Version, store.OnDisk> = store.Table(),
   pub readonly standing: store.Table<Statement, Standing, store.InMemory, StandingIndexes> =
     store.Table(),
 
@@ -108,15 +111,23 @@ pub fn State.new() -> State { State {} }
 pub State is saved_state.Stored {
   // This runs after every change, and nothing is saved if a rule is broken.
   fn rules(before: State, after: State, edit tx: saved_state.Tx) {
-    retractions_hold = after.revisions.all_changes(before.revisions, (_, was, now) => {
-      earlier = was else return true
-      later = now else return false
+    retractions_hold = after.revisions.all_changes(before.revisions, (key, _, _) => {
+      earlier = before.latest(key) else return true
+      later = after.latest(key) else return false
       later.version > earlier.version
         or (later.version == earlier.version and later.assertion is none)
     })
 
     kept_retractions = tx.keeps_rule("only a higher version undoes a retraction", retractions_hold)
     proved require kept_retractions
+
+    were_retracted = after.forgotten.all_changes(before.forgotten, (key, _, now) => {
+      now is some(version) and before.revisions.get(key) == Revision { version, assertion: none }
+    })
+
+    kept_versions =
+      tx.keeps_rule("only a retracted id is forgotten, and its version is kept", were_retracted)
+    proved require kept_versions
 
     is_grounded = after.standing.all_changes(before.standing, (statement, _, _) => {
       after.rests_on_lower(statement)
@@ -260,8 +271,19 @@ pub fn State.is_lower(self, statement: Statement, than: Statement) -> Bool {
 // Returns the line that a statement stands by, or none if it doesn't stand.
 pub fn State.line_of(self, statement: Statement) -> Line? { @standing.get(statement)?.line }
 
+// Returns the revision that a message under this id has to be later than, even if it's forgotten.
+pub fn State.latest(self, key: Key) -> Revision? {
+  @revisions.get(key) else Revision { version: try @forgotten.get(key), assertion: none }
+}
+
 // This is the only way to change an assertion, and claims in talk.stet say who may.
 pub fn State.put_revision(edit self, key: Key, revision: Revision) { @revisions.put(key, revision) }
+
+// This is the only way to forget an id. `version` is that of its retraction.
+pub fn State.move_to_forgotten(edit self, key: Key, version: Version) {
+  @revisions.remove(key)
+  @forgotten.put(key, version)
+}
 
 pub spec fn State.stands_as_in(self, before: State, except: Statement) -> Bool {
   every other: Statement {

@@ -2,6 +2,7 @@
 import ./portal { Portal }
 
 const undoes_retraction = "only a higher version undoes a retraction"
+const wrongly_forgotten = "only a retracted id is forgotten, and its version is kept"
 const ungrounded = "what stands rests only on what stands, and not in a circle"
 const out_of_date = "what stands does so by an assertion or a rule as it reads now"
 const wrong_weight = "the weight is the sum of what stands"
@@ -39,7 +40,7 @@ fn broken_by(make_edit: fn(edit State)) -> Text? {
   })
 }
 
-test "a retraction can't be forgotten, or replaced by an earlier assertion" {
+test "a retraction can't be lost, or replaced by an earlier assertion" {
   late = Assertion { statement: "c(x)", premises: ["missing(x)"] }
   key: Key = ("tax", "gone")
   expect broken_by(state => state.put_revision(key, Revision { version: 6, assertion: late }))
@@ -47,6 +48,28 @@ test "a retraction can't be forgotten, or replaced by an earlier assertion" {
   expect broken_by(state => state.put_revision(key, Revision { version: 5, assertion: late }))
     == undoes_retraction
   expect broken_by(state => state.revisions.remove(key)) == undoes_retraction
+}
+
+test "an id can't be forgotten unless it's retracted, or under another version" {
+  expect broken_by(state => state.move_to_forgotten(("tax", "gone"), 5)) is none
+  expect broken_by(state => state.move_to_forgotten(("tax", "gone"), 4)) == undoes_retraction
+  expect broken_by(state => state.move_to_forgotten(("tax", "gone"), 6)) == wrongly_forgotten
+  expect broken_by(state => state.move_to_forgotten(("tax", each("spare", "unused")), 1))
+    == wrongly_forgotten
+}
+
+test "a forgotten id's retraction can't be lost either, or replaced by an earlier assertion" {
+  var start = Portal {}
+  start.apply("tax", ["RETRACT gone 5"])
+  expect start.send("tax", "FORGET gone") == "OK forgotten"
+
+  key: Key = ("tax", "gone")
+  late = Assertion { statement: "c(x)", premises: ["missing(x)"] }
+  var replaced = copy start.state, lost = copy start.state
+  replaced.put_revision(key, Revision { version: 5, assertion: late })
+  lost.forgotten.remove(key)
+  expect portal.broken_rule(start.state, replaced) == undoes_retraction
+  expect portal.broken_rule(start.state, lost) == wrongly_forgotten
 }
 
 test "a statement can't outlive its premise, or stand by its own echo" {

@@ -104,6 +104,10 @@ fn respond(edit connection: listener.Connection, peer: Word, line: [u8], quotas:
 
   match protocol.parse(line) {
     :submit(id, revision) => connection.send("{submit((peer, id), revision, quotas)}\n")
+    :forget(id) => {
+      forget((peer, id))
+      connection.send("OK forgotten\n")
+    }
     :query(query) => send_answer(edit connection, peer, query)
   }
 }
@@ -147,4 +151,11 @@ fn submit(key: Key, revision: Revision, quotas: Quotas) -> Text {
 
   if verdict is :conflicting { fail Refusal.conflict }
   reply
+}
+
+fn forget(key: Key) {
+  database.change(rules.no_caller(), (state, tx) => {
+    tx.allow_when_full()
+    revise.forget(edit state, key)
+  })
 }
