@@ -13,10 +13,11 @@ import server/listener
 import server/rules
 import server/saved_state
 import server/saved_state_disk
+import server/store
 import ./refusal { Refusal }
 import ./quota { Quotas }
 import ./revise
-import ./rule { RulesFile }
+import ./rule { InvalidRule, RulesFile }
 import ./state { State, database }
 import ./statement { Word }
 import ./talk
@@ -52,8 +53,9 @@ fn read_rules(file: Path) -> RulesFile {
 
 fn check_agencies(file: RulesFile, tokens: config.Tokens) {
   peers = Set.of(tokens.names())
-  saved = database.state()
-  file.check_agencies(name => peers.has(name) or saved.revisions.count_under(name) > 0) catch e {
+  store.read_state(database.state(), saved => {
+    file.check_agencies(name => peers.has(name) or saved.has_used_an_id(name))
+  }) catch InvalidRule(e) {
     fail config.exit_error(2, "--rules: {e}")
   }
 }

@@ -302,6 +302,16 @@ test "the file may name an agency that has a token or has used an id, and no oth
   })
 }
 
+test "the file may still name an agency that has no token and has forgotten all of its ids" {
+  with_server(() => {
+    expect send("tax", "RETRACT t1 1") == "OK applied"
+    expect send("tax", "FORGET t1") == "OK forgotten"
+    expect_mistake("DISTRUST tax\nDISTRUST ta", 5, ["registry"])
+    restart_with("DISTRUST tax", ["registry"])
+    expect send("registry", "COLLECT 0") == "OK done 0"
+  })
+}
+
 test "whatever fails during a restart, a change of trust is told once, and loses no assertion" {
   with_server(() => {
     expect send("tax", "ASSERT t1 1 a(x)") == "OK applied"

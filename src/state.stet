@@ -276,6 +276,10 @@ pub fn State.latest(self, key: Key) -> Revision? {
   @revisions.get(key) else Revision { version: try @forgotten.get(key), assertion: none }
 }
 
+pub fn State.has_used_an_id(self, agency: Word) -> Bool {
+  @revisions.count_under(agency) > 0 or @forgotten.count_under(agency) > 0
+}
+
 // This is the only way to change an assertion, and claims in talk.stet say who may.
 pub fn State.put_revision(edit self, key: Key, revision: Revision) { @revisions.put(key, revision) }
 
