@@ -63,6 +63,9 @@ test "paging lists once each id that stays live, whatever is written between pag
       portal.apply("tax", [requests[rng.below(2)]])
     }
 
+    // These may include the id that the last page ended with.
+    for id in ids_in_order.filter(_ => rng.below(2) == 0) { _ = portal.send("tax", "FORGET {id}") }
+
     reply = portal.send("tax", "MINE LIVE {after}")
     (page, last) = reply.cut_text("OK ")
     for line in page.lines() { seen.push(line.words().list()[1]) }

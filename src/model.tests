@@ -2,6 +2,7 @@
 // out afresh from the messages received, and sees only the text of the portal's replies.
 import random
 import ./portal { Portal }
+import ./quota { Quotas }
 import ./statement { Word }
 
 const statements = ["p(1)", "p(2)", "q(1)", "q(2)", "e(1,1)", "e(1,2)", "e(2,1)", "e(2,2)"]
@@ -35,7 +36,9 @@ data Message { agency: Text, id: Int, version: Int, says: List<Text> }
 data Model {
   received: List<Message> = [],
   rules: Map<Text, Text> = Map(),
-  trust: List<Text> = [],  // The file's SOURCE and DISTRUST lines.
+  trust: List<Text> = [],               // The file's SOURCE and DISTRUST lines.
+  forgotten: Set<(Text, Int)> = Set(),  // These ids haven't been used since.
+  max_ids: Int,
 }
 
 // A line of support, as a reply would write it.
@@ -61,8 +64,37 @@ fn Model.disregards(self, message: Message) -> Bool {
   })
 }
 
-// Returns what the sender should be told.
+// The messages that MINE shows, which are also those that count toward the quota.
+fn Model.listed(self, agency: Str) -> List<Message> {
+  @current().filter(message => {
+    message.agency == agency and not @forgotten.has((message.agency, message.id))
+  })
+}
+
+// This and `receive` return the reply.
+fn Model.forget(edit self, agency: Str, id: Int) -> Text {
+  if @listed(agency).any(message => message.id == id and not message.says.is_empty()) {
+    return "ERR current"
+  }
+
+  @forgotten.add((agency, id))
+  "OK forgotten"
+}
+
 fn Model.receive(edit self, message: Message) -> Text {
+  var next = copy self
+  verdict = next.judge(message)
+  if verdict is "applied" | "disregarded" {
+    next.forgotten.swap_remove((message.agency, message.id))
+  }
+
+  if next.listed(message.agency).size > @max_ids { return "ERR full" }
+  self = next
+  "OK {verdict}"
+}
+
+// Forgetting doesn't come into this, since a delayed assertion never undoes its own retraction.
+fn Model.judge(edit self, message: Message) -> Text {
   known = @current().filter(other => other.agency == message.agency and other.id == message.id)
   @received.push(message)
   accepted = if @disregards(message) { "disregarded" } else { "applied" }
@@ -175,7 +207,7 @@ fn Model.mine_line(self, message: Message, stands: Set<Text>) -> Text {
 
 fn check_mine(edit rng: random.Rng, edit portal: Portal, model: Model, stands: Set<Text>) {
   agency = agencies[rng.below(2)]
-  own = model.current().filter(message => message.agency == agency).sorted_by(message => message.id)
+  own = model.listed(agency).sorted_by(message => message.id)
   lines = own.map(message => "{model.mine_line(message, stands)}\n")
   for word in ["ALL", "RETRACTED", "DISREGARDED", "WAITING", "LIVE"] {
     expected = lines.filter(line => word == "ALL" or line.starts_with(word))
@@ -266,20 +298,31 @@ fn take_step(edit rng: random.Rng, now: Int, edit model: Model, edit portal: Por
   // Versions rise slowly, and some messages are delayed, so there are both ties and stale ones.
   version = now / 8 + rng.below(3)
   message = Message { agency: agencies[rng.below(2)], id: rng.below(4), version, says }
-  verdict = model.receive(message)
+  expected = model.receive(message)
   verb = if says.is_empty() { "RETRACT" } else { "ASSERT" }
   if says.size > 1 { says.insert(1, "BECAUSE") }
   reply = portal.send(Word(message.agency), "{verb} {message.id} {version} {says.join(" ")}")
-  expect reply == "OK {verdict}"
+  expect reply == expected
   "{verb} {message.agency} {message.id} {version}"
+}
+
+fn forget_an_id(edit rng: random.Rng, edit model: Model, edit portal: Portal) {
+  agency = agencies[rng.below(2)]
+  id = rng.below(4)
+  expect portal.send(Word(agency), "FORGET {id}") == model.forget(agency, id)
 }
 
 test "the portal agrees with the model after every step" (seed: u64) {
   set_time_limit(120s)
-  var rng = random.new(seed), model = Model {}, portal = Portal {}, cursor = 0, collected = ""
+  var rng = random.new(seed), cursor = 0, collected = ""
+
+  // Each agency has four ids to choose from, so a quota of four never refuses one.
+  max_ids = if rng.below(4) == 0 { 3 } else { 4 }
+  var model = Model { max_ids }, portal = Portal { quotas: Quotas { ids_per_agency: max_ids } }
   for now in 0..60 {
     before = model.reasons()
     cause = take_step(edit rng, now, edit model, edit portal)
+    if rng.below(2) == 0 { forget_an_id(edit rng, edit model, edit portal) }
     after = model.reasons()
     check_queries(edit portal, after)
     check_mine(edit rng, edit portal, model, standing(after))
