@@ -342,7 +342,7 @@ test "an agency's pages are its own, while others write under the same ids" {
 }
 
 // Each part goes on from the one before.
-test "the owner's cases for sources and MINE" {
+test "the owner's cases for sources, MINE and FORGET" {
   set_time_limit(120s)
   with_server(() => {
     check_that_only_sources_count()
@@ -352,6 +352,12 @@ test "the owner's cases for sources and MINE" {
     check_a_disregarded_correction()
     check_a_full_page()
     check_mistakes()
+    check_forgetting()
+    check_what_cannot_be_forgotten()
+    check_that_the_history_stays()
+    check_forgetting_after_a_kill()
+    check_using_a_forgotten_id()
+    check_a_page_after_forgetting()
   })
 }
 
@@ -459,4 +465,65 @@ fn check_mistakes() {
   restart_with(two_sources, ["registry", "energy"])
   expect send("energy", "WHY low_income(h1)").ends_with("\nOK stands")
   expect send("energy", "COLLECT 14") == "OK done 14"
+}
+
+fn check_forgetting() {
+  restart_with(two_sources)
+  for id in ["e4", "e4", "e99"] { expect send("energy", "FORGET {id}") == "OK forgotten" }
+
+  expect send("energy", "MINE RETRACTED") == "RETRACTED e3 2\nOK done"
+}
+
+fn check_what_cannot_be_forgotten() {
+  expect ask_on("one", "AUTH {token_of("energy")}") == "OK energy"
+  for id in ["e1", "e10", "e2"] { expect ask_on("one", "FORGET {id}") == "ERR current" }
+  for bad in ["FORGET", "FORGET e3 2", "FORGET a(x)"] { expect ask_on("one", bad) == "ERR bad" }
+
+  expect ask_on("one", "WHY low_income(h1)").ends_with("\nOK stands")
+  scenarios.close("one")
+}
+
+fn ask_on(connection: Str, request: Str) -> Text {
+  write_bytes(connection, "{request}\n", 10s).bytes().utf8_lossy().trim_end()
+}
+
+fn check_that_the_history_stays() {
+  expect send("tax", "FORGET e3") == "OK forgotten"
+  expect send("energy", "MINE RETRACTED") == "RETRACTED e3 2\nOK done"
+  expect send("energy", "FORGET e3") == "OK forgotten"
+  expect send("energy", "COLLECT 14") == "OK done 14"
+  expect send("energy", "COLLECT 9 tariff") == """
+    LOST tariff(h1) 10
+    CAUSE 5 RULES
+    ASSERTED tariff(h1) energy e3 1 BECAUSE low_income(h1)
+    FACT low_income(h1) energy e1 1
+    OK done 14
+    """
+}
+
+fn check_forgetting_after_a_kill() {
+  scenarios.kill()
+  restart_with(two_sources)
+  expect send("energy", "MINE RETRACTED") == "OK done"
+  expect send("energy", "MINE ALL") == """
+    LIVE e1 1 low_income(h1)
+    WAITING e10 1 rebate(h1) BECAUSE low_income(h1) meter(h1) MISSING meter(h1)
+    DISREGARDED e2 1 discount(h1,heating) BECAUSE low_income(h1)
+    OK done
+    """
+}
+
+fn check_using_a_forgotten_id() {
+  expect send("energy", "ASSERT e3 5 meter(h1)") == "OK applied"
+  expect events_after(14) == "GAINED meter(h1) 15, GAINED rebate(h1) 16"
+  expect send("energy", "COLLECT 14").count("\nCAUSE 8 ASSERT energy e3 5\n") == 2
+  expect send("energy", "MINE LIVE e10") == "LIVE e3 5 meter(h1)\nOK done"
+}
+
+fn check_a_page_after_forgetting() {
+  expect send("registry", "FORGET p000") == "OK forgotten"
+  retracted = List.filled_by(999, i => "RETRACTED p{(i + 1).zero_pad(3)} 1\n").join("")
+  for request in ["MINE ALL", "MINE ALL p000"] {
+    expect send("registry", request) == "{retracted}DISREGARDED r1 2 low_income(h2)\nOK done"
+  }
 }

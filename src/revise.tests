@@ -151,6 +151,23 @@ test "a distrusted agency with no room can forget an id, which then needs room a
   expect portal.send("tax", "ASSERT 1 1 a(x)") == "OK stale"
 }
 
+// This is the owner's last case. The others are in main.tests, where the quota can't be changed.
+test "forgetting frees a place in the quota, and using the id again takes one" {
+  var portal = Portal {}
+  portal.configure("SOURCE low_income tax energy")
+  expect portal.send("registry", "ASSERT r1 2 low_income(h2)") == "OK disregarded"
+  for i in 0..1_000 { portal.apply("registry", ["RETRACT p{i.zero_pad(3)} 1"]) }
+  expect portal.send("registry", "FORGET p000") == "OK forgotten"
+
+  portal.quotas.ids_per_agency = 1_000
+  expect portal.send("registry", "ASSERT r2 1 hardship(h3)") == "ERR full"
+  expect portal.send("registry", "FORGET p001") == "OK forgotten"
+  expect portal.send("registry", "ASSERT r2 1 hardship(h3)") == "OK applied"
+  expect portal.send("registry", "ASSERT p001 2 hardship(h4)") == "ERR full"
+  expect portal.send("registry", "FORGET p002") == "OK forgotten"
+  expect portal.send("registry", "ASSERT p001 2 hardship(h4)") == "OK applied"
+}
+
 // ## Rules
 
 const heating = "heating: discount(?home) IF lives_in(?home,?district) cold(?district)"
