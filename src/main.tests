@@ -195,6 +195,42 @@ test "whatever fails, a correction happens whole or not at all, and a confirmed 
   })
 }
 
+test "when forgetting races a delayed assertion and a new one, only the new one counts" {
+  with_server(() => {
+    expect send("tax", "RETRACT t1 2") == "OK applied"
+    requests = ["FORGET t1", "ASSERT t1 1 a(x)", "ASSERT t1 3 a(y)"]
+    replies = simulate(only: [], () => tasks.map(requests, request => send("tax", request)))
+    expect replies[0] is "OK forgotten" | "ERR current"
+    expect replies[1..] == ["OK stale", "OK applied"]
+    expect send("tax", "MINE ALL") == "LIVE t1 3 a(y)\nOK done"
+    expect headlines("a") == "GAINED a(y)"
+  })
+}
+
+test "whatever fails, a confirmed FORGET is kept, and the retraction is never lost" {
+  with_server(() => {
+    expect send("tax", "RETRACT t1 2") == "OK applied"
+    reply = simulate(() => send("tax", "FORGET t1"))
+    power_loss()
+    start([])
+    mine = send("tax", "MINE ALL")
+    expect mine == "OK done" or (reply != "OK forgotten" and mine == "RETRACTED t1 2\nOK done")
+    expect send("tax", "ASSERT t1 1 a(x)") == "OK stale"
+  })
+}
+
+test "a FORGET that can't be saved isn't confirmed" {
+  with_server(() => {
+    expect send("tax", "RETRACT t1 2") == "OK applied"
+    set_disk_fault(:full)
+    expect send("tax", "FORGET t1") == "ERR down"
+    expect send("tax", "MINE ALL") == "RETRACTED t1 2\nOK done"
+
+    set_disk_fault(:ok)
+    expect send("tax", "FORGET t1") == "OK forgotten"
+  })
+}
+
 test "a write that can't be saved isn't seen by any peer" {
   with_server(() => {
     set_disk_fault(:full)
