@@ -158,6 +158,22 @@ def check_early_retraction():
         stop()
 
 
+def check_forgetting():
+    """An agency forgets its retracted ids while the memory is full."""
+    shutil.rmtree("data", ignore_errors=True)
+    start("")
+    try:
+        ids = [f"{i:r>64}" for i in range(20_000)]
+        apply_from_many("registry", [f"RETRACT {id} 1" for id in ids])
+        fill_memory()
+
+        forgets = [f"FORGET {id}" for id in ids]
+        timed("forget when full", lambda: apply_from_many("registry", forgets, "OK forgotten"))
+        apply_from_many("registry", [f"ASSERT {id} 1 a(1)" for id in ids], "OK stale")
+    finally:
+        stop()
+
+
 def check_distrust(arguments):
     """An agency has filled the memory, and all that stands is its own."""
     shutil.rmtree("data", ignore_errors=True)
@@ -178,6 +194,7 @@ if __name__ == "__main__":
     check_distrust("")
     check_distrust(f",{'a' * 64}" * 7)
     check_early_retraction()
+    check_forgetting()
     check_spare_rule()
     check_many_lines()
     check("short", "1", 1)

@@ -52,9 +52,9 @@ class Peer:
             lines.append(line.rstrip("\n"))
         return lines
 
-    def apply(self, request):
+    def apply(self, request, expected="OK applied"):
         reply = self.ask(request)
-        assert reply == ["OK applied"], (request[:80], reply)
+        assert reply == [expected], (request[:80], reply)
 
     def count_events(self, predicate):
         """Returns the numbers of gains and of losses."""
@@ -77,11 +77,11 @@ class Peer:
         return len(ids)
 
 
-def apply_from_many(name, requests, peers=64):
+def apply_from_many(name, requests, expected="OK applied", peers=64):
     def work(first):
         peer = Peer(name)
         for request in requests[first::peers]:
-            peer.apply(request)
+            peer.apply(request, expected)
 
     with ThreadPoolExecutor(peers) as pool:
         list(pool.map(work, range(peers)))
