@@ -22,8 +22,9 @@ import ./state { State, database }
 import ./statement { Word }
 import ./talk
 
-// Assertions only change at a peer's request, and that function's claims say whose.
+// Ids only change at a peer's request, and that function's claims say whose.
 claim never uses State.put_revision except [talk.handle_connection]
+claim never uses State.move_to_forgotten except [talk.handle_connection]
 
 data Options is cli.Cli {
   listen: net.Address,  // where peers connect

@@ -18,14 +18,26 @@ pub fn submit(edit state: State, key: Key, revision: Revision, quotas: Quotas) -
   claim state.revisions.differs_only_at((old state).revisions, key)
   claim identical(state.rulebook, (old state).rulebook)
   claim identical(state.trust, (old state).trust)
+  claim identical(state.forgotten, (old state).forgotten)
 
-  spec previous = (old state).revisions.row(key)
+  spec previous = (old state).last_said(key)
+  spec was_listed = (old state).revisions.row(key) is not none
   claim if succeeds { result == assertion.judge(previous, revision) }
   claim if succeeds and result is :applied { state.revisions.row(key) == revision }
   claim if succeeds and result is not :applied { identical(state, old state) }
 
+  // A delayed assertion never undoes its retraction, even if the id has been forgotten.
+  claim if (old state).forgotten.row(key) is some(version) and not was_listed {
+    if revision.version <= version { identical(state, old state) }
+  }
+
+  // A forgotten id needs a place in the quota, as a new one does.
+  claim if succeeds and result is :applied and not was_listed {
+    (old state).revisions.count_in(:under(key.0)) < quotas.ids_per_agency
+  }
+
   // No quota keeps an agency from retracting what it has asserted.
-  claim if previous is not none and revision.assertion is none { succeeds }
+  claim if was_listed and revision.assertion is none { succeeds }
 
   // Nor from learning that a message is a repeat or is stale.
   claim if assertion.judge(previous, revision) is not :applied { succeeds }
@@ -95,6 +107,26 @@ pub fn submit(edit state: State, key: Key, revision: Revision, quotas: Quotas) -
 
 // Takes a retracted id out of the agency's list and its quota.
 pub fn forget(edit state: State, key: Key) {
+  // It's refused just when the id holds an assertion, and otherwise the id is no longer listed.
+  spec previous = (old state).revisions.row(key)
+  claim fails == (previous?.assertion is not none)
+  claim if succeeds { state.revisions.row(key) is none }
+  claim if fails or previous is none { identical(state, old state) }
+
+  // No other id is touched, and nor is what stands, the history, a rule or who is trusted.
+  claim state.revisions.differs_only_at((old state).revisions, key)
+  claim state.forgotten.differs_only_at((old state).forgotten, key)
+  claim identical(state.standing, (old state).standing)
+  claim state.standing_weight == (old state).standing_weight
+  claim identical(state.history, (old state).history)
+  claim identical(state.rulebook, (old state).rulebook)
+  claim identical(state.trust, (old state).trust)
+
+  // Every later message is judged as if nothing had been forgotten.
+  claim every other: Key { state.last_said(other) == (old state).last_said(other) }
+
+  claim if is_right(old state) { is_right(state) }
+
   known = state.revisions.get(key) else return
   if known.assertion is not none { fail Refusal.current }
   state.move_to_forgotten(key, known.version)
@@ -108,6 +140,7 @@ pub fn configure(edit state: State, rules: Map<Word, Rule>, trust: Trust, quotas
 
   claim if succeeds { state.trust.value == trust }
   claim identical(state.revisions, (old state).revisions)
+  claim identical(state.forgotten, (old state).forgotten)
 
   // No quota refuses a change that only takes rules or trust away.
   claim if only_takes_away(old state, rules, trust) { succeeds }

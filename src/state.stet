@@ -271,8 +271,19 @@ pub fn State.is_lower(self, statement: Statement, than: Statement) -> Bool {
 // Returns the line that a statement stands by, or none if it doesn't stand.
 pub fn State.line_of(self, statement: Statement) -> Line? { @standing.get(statement)?.line }
 
+// What `latest` returns, for claims.
+pub spec fn State.last_said(self, key: Key) -> Revision? {
+  match (@revisions.row(key), @forgotten.row(key)) {
+    (some(listed), _) => listed
+    (none, some(version)) => Revision { version, assertion: none }
+    (none, none) => none
+  }
+}
+
 // Returns the revision that a message under this id has to be later than, even if it's forgotten.
 pub fn State.latest(self, key: Key) -> Revision? {
+  claim result == @last_said(key)
+
   @revisions.get(key) else Revision { version: try @forgotten.get(key), assertion: none }
 }
 

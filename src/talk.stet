@@ -43,6 +43,12 @@ pub fn handle_connection(
     }
   }
 
+  claim before State.move_to_forgotten(_, key, _) {
+    any auth_throttle.verify_token_text(_, _, known) returned outcome {
+      outcome is :valid(name) and name == key.0 and identical(known, tokens)
+    }
+  }
+
   // MINE is asked about that name alone.
   claim before mine.answer(_, asked, _) {
     any auth_throttle.verify_token_text(_, _, known) returned outcome {
@@ -102,6 +108,10 @@ fn respond(edit connection: listener.Connection, peer: Word, line: [u8], quotas:
     }
   }
 
+  claim before State.move_to_forgotten(_, key, _) {
+    any protocol.parse(parsed) returned request { parsed == line and request == :forget(key.1) }
+  }
+
   match protocol.parse(line) {
     :submit(id, revision) => connection.send("{submit((peer, id), revision, quotas)}\n")
     :forget(id) => {
@@ -155,6 +165,9 @@ fn submit(key: Key, revision: Revision, quotas: Quotas) -> Text {
 
 fn forget(key: Key) {
   database.change(rules.no_caller(), (state, tx) => {
+    // No quota refuses it, and so nor does a full store.
+    claim before revise.forget(_, _) { saved_state.Tx.allow_when_full called }
+
     tx.allow_when_full()
     revise.forget(edit state, key)
   })
