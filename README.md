@@ -79,6 +79,7 @@ spaces. An assertion or a rule may have up to 16 premises, and needs all of them
 | `ASSERT id version statement` | States an original fact | `OK applied`, `OK disregarded`, `OK repeated` or `OK stale` |
 | `ASSERT id version statement BECAUSE premise…` | States something that rests on other statements | The same |
 | `RETRACT id version` | Ends an assertion, even one that hasn't arrived yet | `OK applied`, `OK repeated` or `OK stale` |
+| `FORGET id` | Takes a retracted id out of `MINE` and the quota | `OK forgotten`, even if the id is unused or already forgotten |
 | `WHY statement` | Explains it by one chain of support | `OK stands` or `OK unsupported` |
 | `SUPPORT statement [skip]` | Lists each line whose premises stand, as `INDEPENDENT`, or `ECHO` if it needs the statement itself | `OK more skip` or `OK done count` |
 | `COLLECT cursor [predicate…]` | Lists the gains and losses after the cursor, for up to 100 predicates or for all | `OK more cursor` or `OK done cursor` |
@@ -87,6 +88,12 @@ spaces. An assertion or a rule may have up to 16 premises, and needs all of them
 **Versions.** An id is a word that the agency chooses, and a version is a whole number. The highest
 version under an id counts, and a retraction wins a tie. To correct an assertion, send its id with a
 higher version. Any request is safe to send again.
+
+**Forgetting.** `FORGET` makes nothing stand or fall, and past explanations still name the id. No
+quota refuses it. A forgotten id may be used again, and then takes a place in the quota as a new one
+does. But **its versions carry on from its retraction's,** so that a delayed assertion still gets
+`OK stale`. `MINE` no longer shows that version, so an agency that may use the id again should note
+it.
 
 **Collecting.** A peer starts from cursor 0, and keeps the cursor that ends each reply. An event is
 `GAINED` or `LOST`, its statement and its number. Then comes `CAUSE`, with the number of the change
@@ -97,9 +104,9 @@ statement got, or for a loss, the support that it had until then. Its lines are:
     ASSERTED statement agency id version BECAUSE premise…
     DERIVED statement rule BECAUSE premise…
 
-**An agency's own assertions.** `MINE` gives each id one line, for its latest version, in the first
-of these forms that fits. Their first words are the states, and `MISSING` names the premises that
-don't stand. For the next page, send the id from `OK more`.
+**An agency's own assertions.** `MINE` gives each id that isn't forgotten one line, for its latest
+version, in the first of these forms that fits. Their first words are the states, and `MISSING` names
+the premises that don't stand. For the next page, send the id from `OK more`.
 
     RETRACTED id version
     DISREGARDED id version statement [BECAUSE premise…]
@@ -107,18 +114,21 @@ don't stand. For the next page, send the id from `OK more`.
     LIVE id version statement [BECAUSE premise…]
 
 **Errors.** These leave the connection open: `bad` (an argument), `conflict` (the version was used
-for a different assertion), `full` (a quota), `ahead` (the cursor is past the last event), `slow` (a
-read ran out of time) and `down` (the store failed, so send it again). These close it: `denied`,
-`busy`, `unknown` and `long` (over 16 KB).
+for a different assertion), `current` (the id holds an assertion, so it can't be forgotten), `full` (a
+quota), `ahead` (the cursor is past the last event), `slow` (a read ran out of time) and `down` (the
+store failed, so send it again). These close it: `denied`, `busy`, `unknown` and `long` (over 16 KB).
 
 ## Limits
 
-An agency may use a million ids. About 800,000 short statements may stand, or 50,000 for each GB of
-memory (`STET_MEMORY`) if that's fewer. A change and all that follows from it are saved as one, and
-other writes wait meanwhile, which is about 20 seconds to withdraw 600,000 statements, or 35 if they
-all have to be derived again by a longer chain. A restart takes about 15 seconds to distrust 780,000
-facts, and 30 to trust them again. `MINE` reads through the agency's ids until its page is full, which
-takes about 3 seconds for a million.
+An agency may have a million ids, not counting those that it has forgotten. Each of those stays on
+disk with its version, and no quota limits how many there are.
+
+About 800,000 short statements may stand, or 50,000 for each GB of memory (`STET_MEMORY`) if that's
+fewer. A change and all that follows from it are saved as one, and other writes wait meanwhile,
+which is about 20 seconds to withdraw 600,000 statements, or 35 if they all have to be derived again
+by a longer chain. A restart takes about 15 seconds to distrust 780,000 facts, and 30 to trust them
+again. `MINE` reads through the agency's ids until its page is full, which takes about 3 seconds for
+a million.
 
 A fifth of the memory is kept free so that any retraction fits. So is 1 to 20 KB for each premise of
 an assertion, depending on its length, and as much for each premise of the heaviest rule that could
@@ -145,14 +155,18 @@ retraction needs. It's then reset, and has to be sent again.
 - A change of rules or trust edits no assertion or retraction. If it only takes them away, no quota
   refuses it. Any other leaves the weight of what stands within the quota, or no further over.
 - Under one id, a lower version never replaces a higher one, and only a higher version undoes a
-  retraction.
+  retraction. That's so even once the id is forgotten.
 - A message that isn't refused is applied just when it's later than the one that's known, and
   otherwise changes nothing. It touches no rule, no trust and no other id of any agency. It's called
   a repeat just when it's the same as the known one, and no quota refuses a repeat or a stale message.
-- Only a peer's request changes an assertion, and only under the name that its token belongs to. A
-  connection signs in once.
-- No quota refuses the retraction of a known id, and the retraction of a current assertion tells the
-  store to take it even when it's full.
+- Only a peer's request changes an assertion or forgets an id, and only under the name that its
+  token belongs to. A connection signs in once.
+- `FORGET` takes a retracted id out of those that `MINE` and the quota go by, and is refused just
+  when the id holds an assertion. It touches no other id, nothing that stands and nothing in the
+  history. A new or forgotten id is only accepted if the agency has a place left.
+- No quota refuses `FORGET`, or the retraction of an id that's been used and isn't forgotten.
+  `FORGET`, and the retraction of a current assertion, tell the store to take them even when it's
+  full.
 - The weight that the quota is measured by is the sum of the weights of what stands. No assertion
   or correction takes it over the quota, or further over.
 - Nothing in the history is ever edited or removed, and what's added is numbered after all the rest.
@@ -176,10 +190,11 @@ that an earlier release saved.
 - A change's events are just the difference in what stands, each once, with the losses first and
   with a request or change of rules or trust that it really had as their cause.
 - The history gets each line that a statement comes to stand by, and no other.
-- What's proved of versions, the weight and the history is checked again. So is that each statement
-  that stands has a line whose premises stand, that those lines form no circle, and that each is a
-  current assertion that counts or an instance of a rule as it reads now. That nothing with support
-  is left out is only proved, since to check it would mean deriving everything twice.
+- What's proved of versions, the weight and the history is checked again, and that only a retracted
+  id is forgotten. So is that each statement that stands has a line whose premises stand, that those
+  lines form no circle, and that each is a current assertion that counts or an instance of a rule as
+  it reads now. That nothing with support is left out is only proved, since to check it would mean
+  deriving everything twice.
 
 **Only tested:**
 - Reading the history for `COLLECT`: its cursors, pages, predicates and explanations.
@@ -191,8 +206,8 @@ that an earlier release saved.
 - That what's confirmed survives. Simulations cover races, crashes, power failures and disk faults.
 - That enough memory is kept free for a retraction. src/reserve.tests tries that on drawn rules,
   and test/full.py and test/readers.py on the built portal with its memory full. test/load.py runs
-  it at size.
+  it at size, and slow/million_ids.py uses up a million ids and forgets them.
 - That a peer's reads take turns, and are stopped after a minute (slow/endless_read.py).
 
-The portal's replies are also compared with a slow model, over random messages and changes of rules
-and trust.
+The portal's replies are also compared with a slow model, over random messages, forgotten ids and
+changes of rules and trust.
