@@ -152,53 +152,55 @@ retraction needs. It's then reset, and has to be sent again.
   to original facts that count. So nothing stands without support or by a disregarded assertion,
   nothing with support is left out, and statements that only echo each other are withdrawn together.
   [src/meaning.stet](src/meaning.stet) has the exact words.
-- A change of rules or trust edits no assertion or retraction. If it only takes them away, no quota
-  refuses it. Any other leaves the weight of what stands within the quota, or no further over.
-- Under one id, a lower version never replaces a higher one, and only a higher version undoes a
-  retraction. That's so even once the id is forgotten.
-- A message that isn't refused is applied just when it's later than the one that's known, and
-  otherwise changes nothing. It touches no rule, no trust and no other id of any agency. It's called
-  a repeat just when it's the same as the known one, and no quota refuses a repeat or a stale message.
+- Under one id, a lower version never replaces a higher one. Once a retraction is applied, only a
+  higher version undoes it, even if the id has been forgotten.
+- An assertion or retraction that isn't refused is applied just when it's later than the one that's
+  known, and otherwise changes nothing. It's called a repeat just when it's the same as the known
+  one. It touches no rule, no trust and no other id of any agency.
+- A change of rules or trust edits no assertion or retraction.
 - Only a peer's request changes an assertion or forgets an id, and only under the name that its
   token belongs to. A connection signs in once.
-- `FORGET` takes a retracted id out of those that `MINE` and the quota go by, and is refused just
-  when the id holds an assertion. It touches no other id, nothing that stands and nothing in the
-  history. A new or forgotten id is only accepted if the agency has a place left.
-- No quota refuses `FORGET`, or the retraction of an id that's been used and isn't forgotten.
-  `FORGET`, and the retraction of a current assertion, tell the store to take them even when it's
-  full.
-- The weight that the quota is measured by is the sum of the weights of what stands. No assertion
-  or correction takes it over the quota, or further over.
+- `FORGET` takes a retracted id out of `MINE` and the quota, and is refused just when the id holds an
+  assertion. It touches no other id, nothing that stands and nothing in the history.
+- A new or forgotten id is only accepted if the agency has a place left, even for a retraction.
+- The quota on what stands goes by the sum of each statement's *weight*, an estimate of the memory
+  that it takes to withdraw it. No assertion, correction, new or edited rule, or added trust takes
+  that sum over the quota, or further over.
+- No quota refuses a repeat, a stale message, `FORGET`, the retraction of an id that `MINE` lists, or
+  a restart that only takes rules or trust away. `FORGET`, and the retraction of a current assertion,
+  also tell the store to take them even when it's full.
 - Nothing in the history is ever edited or removed, and what's added is numbered after all the rest.
 
 And for reads:
 - The lines found for `WHY` begin with the statement, are all true now, and have one for each
   premise, down to original facts. None is a disregarded assertion.
-- The search behind `ECHO` finds just what would stand without the statement. So a line whose
-  premises stand is judged an echo just when one of them has no chain of support without it.
+- A line whose premises stand is judged an `ECHO` just when one of them has no chain of support
+  without the statement itself.
 - `MINE` finds only ids of the peer that signed in, which are in the asked state and after the given
   id. They're in rising order, and none is passed over. It reports more just when one is left after
   the page's last.
 
-**Where the proofs stop.** They begin at a request or a file that has been parsed, and end before
-the reply is written. They take the library's word for its tables, its saving and its check of a
-token. They're about calls that finish, so they don't rule out a panic or running out of memory,
-which saves nothing. They follow a store from when it's empty, and nothing checks afresh the data
-that an earlier release saved.
+**Where the proofs stop.**
+- They don't promise that a write is saved, even a retraction that no quota refuses. One that
+  panics or runs out of memory changes nothing. The store may also give up on a long write, with
+  `ERR down`, and do so again when it's sent again ([REVIEWS.md](REVIEWS.md)).
+- They begin at a request or a file that has been parsed, and end before the reply is written. That
+  each one is handed to the proved code at all is only tested, and the quotas' sizes aren't proved.
+- They take the library's word for its tables, its saving and its check of a token.
+- They follow a store from when it's empty. Nothing checks afresh what an earlier release saved.
 
-**Checked on every write,** which isn't saved otherwise:
-- A change's events are just the difference in what stands, each once, with the losses first and
-  with a request or change of rules or trust that it really had as their cause.
+**Checked on every write,** which isn't saved if a check fails:
+- A change's events are just the difference in what stands, each once, with the losses first. Each
+  names as its cause a request, or a change of rules or trust, that really was part of that change.
 - The history gets each line that a statement comes to stand by, and no other.
-- What's proved of versions, the weight and the history is checked again, and that only a retracted
-  id is forgotten. So is that each statement that stands has a line whose premises stand, that those
-  lines form no circle, and that each is a current assertion that counts or an instance of a rule as
-  it reads now. That nothing with support is left out is only proved, since to check it would mean
-  deriving everything twice.
+- Each statement that stands has a line whose premises stand, and those lines form no circle. Each is
+  a current assertion that counts, or follows from a rule as it reads now.
+- Only a retracted id is forgotten, and what's proved of versions, the sum of the weights and the
+  history still holds.
 
 **Only tested:**
 - Reading the history for `COLLECT`: its cursors, pages, predicates and explanations.
-- Which lines `SUPPORT` lists.
+- Which lines `SUPPORT` lists, and whether `WHY` answers `OK stands` or `OK unsupported`.
 - The wording of `MINE`'s lines, the size of its pages, and following them while others write.
 - Reading `SOURCE` and `DISTRUST` lines, finding their mistakes, and when a reply is `OK disregarded`.
 - Parsing requests and rules, writing replies, and that a valid assertion is accepted until a quota
@@ -207,6 +209,7 @@ that an earlier release saved.
 - That enough memory is kept free for a retraction. src/reserve.tests tries that on drawn rules,
   and test/full.py and test/readers.py on the built portal with its memory full. test/load.py runs
   it at size, and slow/million_ids.py uses up a million ids and forgets them.
+- That a restart can take trust away while the memory is full.
 - That a peer's reads take turns, and are stopped after a minute (slow/endless_read.py).
 
 The portal's replies are also compared with a slow model, over random messages, forgotten ids and
