@@ -362,6 +362,37 @@ test "whatever fails during a restart, a change of trust is told once, and loses
   })
 }
 
+test "a start that can't listen changes nothing, and one that can answers by its own rules" {
+  with_server(() => {
+    restart_with("")
+    expect send("tax", "ASSERT t 1 low_income(h1)") == "OK applied"
+    send_sigterm()
+
+    scenarios.listen_at("another program", 8090)
+    for file in ["", "{sample_rules}\nDISTRUST tax"] {
+      since = scenarios.checkpoint()
+      scenarios.write_file("rules.txt", file)
+      start([])
+      expect since.exit_codes() == [1]
+    }
+
+    scenarios.close("another program")
+    restart_with("")
+    expect send("tax", "COLLECT 2") == "OK done 2"
+
+    scenarios.write_file("rules.txt", "")
+    start([])
+    expect send("tax", "WHY discount(h1,transit)") == "OK unsupported"
+    expect send("tax", "COLLECT 2") == """
+      LOST discount(h1,transit) 3
+      CAUSE 2 RULES
+      DERIVED discount(h1,transit) transit BECAUSE low_income(h1)
+      FACT low_income(h1) tax t 1
+      OK done 3
+      """
+  })
+}
+
 test "an agency's pages are its own, while others write under the same ids" {
   with_server(() => {
     expect send("tax", "ASSERT 1 1 a(x)") == "OK applied"
