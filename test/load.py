@@ -19,11 +19,12 @@ inhabited: inhabited(?district) IF lives_in(?home,?district)
 """
 
 
-def launch(rules):
+def launch(rules, address=f"127.0.0.1:{PORT}", **settings):
     with open("rules.txt", "w") as file:
         file.write(rules)
-    command = [os.environ["PROGRAM"], "--listen", f"127.0.0.1:{PORT}", "--rules", "rules.txt"]
-    return subprocess.Popen(command, env={**os.environ, "PEERS": PEERS}, stdout=subprocess.PIPE)
+    command = [os.environ["PROGRAM"], "--listen", address, "--rules", "rules.txt"]
+    env = {**os.environ, "PEERS": PEERS, **settings}
+    return subprocess.Popen(command, env=env, stdout=subprocess.PIPE)
 
 
 def start(rules):

@@ -1,0 +1,54 @@
+#!/usr/bin/env python3
+"""Has the portal refuse to start in each way that it can, with each kind of change to its file.
+
+The test runner sets PROGRAM and PORT.
+"""
+import socket
+
+from load import PORT, Peer, apply_from_many, launch, start, stop
+
+USUAL = "transit: discount(?home) IF low_income(?home)\nSOURCE cold tax\n"
+CHANGED = [
+    "",
+    f"{USUAL}DISTRUST tax\n",
+    f"{USUAL}SOURCE low_income\n",
+    f"{USUAL}rebate: rebate(?home) IF discount(?home)\n",
+]
+
+# It's set aside for documentation, so no machine can listen there.
+NOBODYS = "192.0.2.1"
+
+
+def what_peers_see():
+    peer = Peer()
+    return peer.ask("COLLECT 0") + peer.ask("WHY discount(h1)") + peer.ask("WHY cold(north)")
+
+
+def check(exit_code, extra_line="", **how):
+    for rules in CHANGED:
+        assert launch(rules + extra_line, **how).wait(timeout=60) == exit_code, (extra_line, how)
+        start(USUAL)
+        assert what_peers_see() == seen, f"{rules + extra_line!r} with {how} changed what peers see"
+        stop()
+
+
+try:
+    start(USUAL)
+    apply_from_many("registry", [f"ASSERT h{i} 1 home(h{i})" for i in range(200)])
+    Peer("tax").apply("ASSERT t 1 low_income(h1)")
+    Peer().apply("ASSERT c 1 cold(north)", "OK disregarded")
+    seen = what_peers_see()
+    for rules in CHANGED:
+        assert launch(rules, address=f"127.0.0.1:{PORT + 1}").wait(timeout=60) == 3
+    stop()
+
+    check(2, "not a rule")
+    check(2, "DISTRUST stranger")
+    check(2, PEERS="")
+    check(2, "pairs: pair(?a,?b) IF home(?a) home(?b)", STET_MEMORY="400M")
+    with socket.create_server(("127.0.0.1", PORT + 1)):
+        check(1, address=f"127.0.0.1:{PORT + 1}")
+    check(1, address=f"{NOBODYS}:{PORT}")
+    check(1, address=f"{NOBODYS}:0")
+finally:
+    stop()
