@@ -22,6 +22,7 @@
 10. An agency can forget only its own ids, and only those that are retracted.
 11. Forgetting an id makes nothing stand or fall, and changes nothing that a peer collects,
     including past explanations that name the id.
+12. A start that fails changes nothing that stands, and nothing that a peer collects.
 
 ## Other rules
 - Every peer may read every statement, even a peer that's distrusted.
@@ -55,6 +56,7 @@
 - Removing a peer's token doesn't retract its assertions.
 - The portal doesn't start if its rules file has a mistake, or adds rules or trust and would make
   more stand than there's room to retract. Only taking them away is never refused for a quota.
+- A peer that connects while a start is applying its rules waits, and is answered by the new ones.
 - A file adds trust if it drops a `SOURCE` or `DISTRUST` line, or adds to a `SOURCE` line an agency
   that isn't distrusted. That's so whether or not any kept assertion begins to count.
 - A connection is closed after five minutes of silence.

@@ -6,6 +6,7 @@ import cli
 import io
 import net
 import runtime
+import serving
 import system
 import tasks
 import server/config
@@ -71,16 +72,17 @@ fn apply_rules(file: RulesFile, quotas: Quotas) {
   }
 }
 
-fn serve(address: net.Address, tokens: config.Tokens, quotas: Quotas) {
-  has_listened = listener.serve(
-    address.host,
-    address.port,
+fn serve(socket: net.Conn, address: net.Address, tokens: config.Tokens, quotas: Quotas) {
+  _serving = serving.begin()
+  port = LocalPort.of_conn(socket) else address.port.number()
+  Console.line("listening on {address.line_with_port(port)}")
+  listener.serve_on(
+    socket,
     talk.options,
-    port => Console.line("listening on {address.line_with_port(port)}"),
+    () => Net.accept(socket),
     connection => talk.handle_connection(edit connection, tokens, quotas),
     talk.send_goodbye,
   )
-  if not has_listened { tasks.quit(1) }
 }
 
 // The exit code is 2 for a bad setting, 3 if the data is in use, 4 if it's damaged, and 1 for any
@@ -95,8 +97,11 @@ fn main() {
   with saved_state.Store = saved_state_disk.open_in(database, data, store_options) {
     database.upkeep().run(() => {
       check_agencies(file, tokens)
+
+      // Nothing may refuse the start once the rules are saved. Peers that connect meanwhile wait.
+      socket = net.listen(options.listen.host, options.listen.port)
       apply_rules(file, quotas.as_of_now())
-      serve(options.listen, tokens, quotas)
+      serve(socket, options.listen, tokens, quotas)
     })
   }
 }
