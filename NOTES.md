@@ -1,10 +1,7 @@
 # Notes
 
 ## Open questions about the spec
-- May a forgotten id start again from a low version? The ticket for `FORGET` lets an agency use the
-  id again, and names no version. But the portal can't tell such an assertion from a delayed one,
-  so rule 3 wins: the id needs a higher version than its retraction had, or it gets `OK stale`.
-  The price is that `FORGET` doesn't erase the id. It and that version stay on disk for good.
+None.
 
 ## Rules that must always hold
 1. A statement stands exactly while a chain of rules and assertions that count reaches original
@@ -27,8 +24,8 @@
 ## Other rules
 - Every peer may read every statement, even a peer that's distrusted.
 - The history is kept for good.
-- All agencies share the room, and disregarded assertions take their part of it. So one agency can
-  use it up, and the others can then only retract and forget.
+- All agencies share the room, distrusted or not, and disregarded assertions take their part of it.
+  So one agency can use it up, and the others can then only retract and forget.
 - A write has no time limit, and other writes wait for it.
 - An assertion whose premises don't all stand is kept, and takes effect whenever they do.
 - The order of an assertion's premises doesn't matter, and nor do repeats. Letter case does.
@@ -39,11 +36,14 @@
   support is different.
 - A change's losses are listed before its gains. A page may end partway through a change, so a
   peer's copy is only sure to be consistent after `OK done`.
-- A page ends after 1,000 events or lines, or once it has 256 KB. An explanation is never cut.
+- A page ends after 1,000 events or lines, or once it has 256 KB. An event always comes with its
+  whole explanation.
 - A cursor belongs with its predicates. A peer that adds a predicate collects that one from 0.
 - SUPPORT lists a rule's line once, however many ways the rule matches the same premises.
 - SUPPORT's pages are counted afresh each time, so a change between two may shift them.
 - A retracted id counts toward the agency's quota until the agency forgets it.
+- A forgotten id needs a higher version than its retraction had, or an assertion gets `OK stale`.
+  So the id and that version stay on disk for good.
 - A repeated or stale retraction of a forgotten id gets `OK repeated` or `OK stale`, and the id stays
   forgotten. One with a higher version uses the id again.
 - An agency that has forgotten all of its ids has still used one, so the rules file may name it
