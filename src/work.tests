@@ -32,3 +32,61 @@ test "discounts take about as long to derive with many firms as with one" {
   set_time_limit(120s)
   expect steps_to_derive(each(100, 200)) < 2 * steps_to_derive(1)
 }
+
+// Each of these gives every home one discount, with a line for each firm.
+const many_lined_premises = [
+  "lives_in(?home,?area) cold(?area) supplies(?firm,?area)",
+  "lives_in(?home,?area) cold(?area) approved(?firm)",
+  "lives_in(?home,?area) cold(?area) supplies(?firm,?area) approved(?firm)",
+  "lives_in(?home,?area) cold(?area) supplies(?firm,?area) supplies(?rival,?area)",
+  "lives_in(?tenant,?area) rents(?tenant,?home) cold(?area) supplies(?firm,?area)",
+]
+
+// Derives all of the discounts in each way that there is, and returns the steps that each way took.
+fn steps_by_cause(rule: Str, homes: Int, firms: Int, empty_areas: Int) -> Map<Text, Int> {
+  var portal = Portal {}, steps = Map<Text, Int>()
+  portal.configure(rule)
+  for area in ["north", "south"] {
+    apply_each(edit portal, homes, "ASSERT h#{area} 1 lives_in(h#{area},{area}) BECAUSE on(homes)")
+    apply_each(edit portal, homes, "ASSERT r#{area} 1 rents(h#{area},h#{area})")
+    apply_each(edit portal, firms, "ASSERT f#{area} 1 supplies(f#,{area}) BECAUSE on(firms)")
+    portal.apply("registry", ["ASSERT {area} 1 cold({area}) BECAUSE on(cold)"])
+  }
+
+  apply_each(edit portal, firms, "ASSERT a# 1 approved(f#) BECAUSE on(firms)")
+  apply_each(edit portal, empty_areas, "ASSERT c# 1 cold(empty#)")
+  switches = ["homes", "firms", "cold"]
+  for name in switches { portal.apply("tax", ["ASSERT {name} 1 on({name})"]) }
+  portal.apply("tax", ["ASSERT spare 1 on(spare)"])
+
+  for name in switches {
+    // The last of these moves everything to a longer chain.
+    for request in [
+      "RETRACT {name} 1",
+      "ASSERT {name} 2 on({name})",
+      "ASSERT {name} 3 on({name}) BECAUSE on(spare)",
+    ] {
+      steps[request] = steps_of(() => portal.apply("tax", [request]))
+    }
+  }
+
+  for file in ["", "{rule}\nDISTRUST registry"] {
+    steps["restart with '{file}'"] = steps_of(() => portal.configure(file))
+    steps["restart after '{file}'"] = steps_of(() => portal.configure(rule))
+  }
+
+  expect portal.state.standing.count_prefix("discount(") == 2 * homes
+  steps
+}
+
+test "a change's work grows with the statements, and not with the lines that a rule gives them" {
+  set_time_limit(120s)
+  var premises = each(many_lined_premises).words().list()
+  if each(false, true) { premises.reverse() }
+  rule = "r: discount(?home) IF {premises.join(" ")}"
+  (homes, firms, empty_areas) = each((12, 10, 0), (10, 12, 0), (12, 10, 25))
+
+  small = steps_by_cause(rule, homes, firms, empty_areas)
+  large = steps_by_cause(rule, 4 * homes, 4 * firms, 4 * empty_areas)
+  expect large.filter((cause, steps) => steps > 5 * small[cause]).keys() == []
+}
