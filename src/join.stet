@@ -70,56 +70,6 @@ pub fn Search.next_match(edit self) -> Bindings? {
   }
 }
 
-// Returns a match whose conclusion doesn't stand yet. One is enough, so a rule such as
-// `inhabited(?d) IF lives_in(?home,?d)` needn't try every home.
-pub fn Search.next_new_conclusion(edit self, conclusion: Pattern) -> Bindings? {
-  claim identical(@state, old @state)
-  claim if result is some(found) { (old self).leads_to(found) }
-  claim every values: Bindings {
-    if @leads_to(values) { (old self).leads_to(values) }
-  }
-
-  claim every concluded: Statement {
-    if result is some(found) and conclusion.gives(found, concluded) { not @state.holds(concluded) }
-  }
-
-  // No new conclusion is passed over.
-  claim every values: Bindings {
-    every concluded: Statement {
-      if (old self).leads_to(values)
-          and conclusion.gives(values, concluded)
-          and not @state.holds(concluded) {
-        result is some(found) and (conclusion.gives(found, concluded) or @leads_to(values))
-      }
-    }
-  }
-
-  loop {
-    invariant every values: Bindings {
-      if @leads_to(values) { (old self).leads_to(values) }
-    }
-
-    invariant every values: Bindings {
-      every concluded: Statement {
-        if (old self).leads_to(values)
-            and conclusion.gives(values, concluded)
-            and not @state.holds(concluded) {
-          @leads_to(values)
-        }
-      }
-    }
-
-    partial = try @next_partial()
-    if conclusion.fill(partial.bindings) is some(concluded) {
-      if @state.stands(concluded) { continue }
-      var inner = Search(@state, partial.patterns, partial.bindings)
-      if inner.next_match() is some(found) { return found }
-    } else {
-      @go_on_from(partial)
-    }
-  }
-}
-
 // Takes the next partial match out of the search.
 fn Search.next_partial(edit self) -> Partial? {
   claim identical(@state, old @state) and @ready is none
@@ -175,13 +125,11 @@ fn Search.go_on_from(edit self, take partial: Partial) {
     @leads_to(values) == ((old self).leads_to(values) or partial.leads_to(@state, values))
   }
 
-  lookups = partial.patterns.map(pattern => narrowest_lookup(@state, pattern, partial.bindings))
-  best = lookups.find_min_by(lookup => candidate_count(@state, lookup))
-    else panic("each variable of a conclusion is in a premise")
+  (best, lookup) = narrowest(@state, partial.patterns, partial.bindings)
   var rest = partial
   pattern = rest.patterns.remove(best)
 
-  candidates: Candidates = match lookups[best] {
+  candidates: Candidates = match lookup {
     :exact(statement) => {
       if @state.stands(statement) { @ready = rest }
       return
@@ -206,6 +154,21 @@ spec fn Lookup.suits(self, pattern: Pattern, bindings: Bindings) -> Bool {
       and term.gives(bindings, value)
     :by_prefix(prefix) => prefix == pattern.predicate + "("
   }
+}
+
+// Returns the position of the pattern that's best to match first.
+pub fn first_to_match(state: State, patterns: [Pattern]) -> Int {
+  narrowest(state, patterns, Map()).0
+}
+
+// Returns the position of the pattern that has the fewest candidates, and the way to find them.
+fn narrowest(state: State, patterns: [Pattern], bindings: Bindings) -> (Int, Lookup) {
+  claim patterns.get(result.0) is some(pattern) and result.1.suits(pattern, bindings)
+
+  var lookups = patterns.map(pattern => narrowest_lookup(state, pattern, bindings))
+  best = lookups.find_min_by(lookup => candidate_count(state, lookup))
+    else panic("each variable of a conclusion is in a premise")
+  (best, lookups.swap_remove(best))
 }
 
 fn narrowest_lookup(state: State, pattern: Pattern, bindings: Bindings) -> Lookup {

@@ -11,6 +11,7 @@ import ./rule { Rule }
 import ./state { State }
 import ./statement { Statement, Word }
 import ./support { Newcomers }
+import ./tried { Tried }
 import ./trust { Trust }
 
 pub fn submit(edit state: State, key: Key, revision: Revision, quotas: Quotas) -> Verdict {
@@ -404,9 +405,10 @@ fn admit(edit state: State, round: Newcomers, max_weight: Int?) -> Newcomers {
     state.stand_by(found)
   }
 
-  var next = Newcomers(room_left(state, max_weight))
+  var next = Newcomers(room_left(state, max_weight)), tried = Tried()
   for statement, _ in round.lines {
     invariant next.are_for(state) and (next.room is none) == (max_weight is none)
+    invariant next.covers_tried(state, tried)
     invariant every other: Line {
       every premise in other.premises {
         if is_live(state, other) and round.lines.has(premise) and not _rest.has(premise) {
@@ -415,7 +417,7 @@ fn admit(edit state: State, round: Newcomers, max_weight: Int?) -> Newcomers {
       }
     }
 
-    next.add_consequences(state, statement)
+    next.add_consequences(state, statement, edit tried)
   }
 
   next

@@ -93,6 +93,47 @@ pub fn Pattern.fill(self, bindings: Bindings) -> Statement? {
   statement.of_parts(@predicate, arguments)
 }
 
+// Returns the rule with these values written in place of their variables.
+pub fn Rule.with_values(self, bindings: Bindings) -> Rule {
+  claim result.conclusion.stands_for(@conclusion, bindings)
+  claim result.premises.size == @premises.size
+    and every at, premise in result.premises { premise.stands_for(@premises[at], bindings) }
+
+  Rule {
+    conclusion: @conclusion.with_values(bindings),
+    premises: @premises.map(premise => premise.with_values(bindings)),
+  }
+}
+
+fn Pattern.with_values(self, bindings: Bindings) -> Pattern {
+  claim result.stands_for(self, bindings)
+
+  terms = @terms.map(term => Term.value(term.value_in(bindings) else return term))
+  Pattern { predicate: @predicate, terms }
+}
+
+// The two are the same statement, so long as these bindings are kept.
+pub spec fn Pattern.stands_for(self, other: Pattern, bindings: Bindings) -> Bool {
+  every values: Bindings {
+    every given: Statement {
+      if extends(values, bindings) { @gives(values, given) == other.gives(values, given) }
+    }
+  }
+}
+
+// Returns the values of both, which have to be for different variables.
+pub fn joined(earlier: Bindings, later: Bindings) -> Bindings {
+  claim extends(result, earlier) and extends(result, later)
+
+  var both = copy earlier
+  for name, value in later {
+    if both.has(name) { panic("a variable is given its value once") }
+    both[name] = value
+  }
+
+  both
+}
+
 // Returns the size of the longest statement that the pattern matches.
 pub fn Pattern.max_size(self) -> Int {
   @predicate.size + 1 + @terms.sum(term => match term {

@@ -7,6 +7,7 @@ import ./refusal { Refusal }
 import ./rule { Bindings, Rule, extends }
 import ./state { State }
 import ./statement { Statement, Word }
+import ./tried { Tried }
 
 // ## Gaining support
 
@@ -71,7 +72,9 @@ pub fn Newcomers.add_supported(edit self, state: State, statements: Set<Statemen
 pub fn Newcomers.leave_out(edit self, statement: Statement) { @lines.swap_remove(statement) }
 
 // Adds what follows directly from a statement that has begun to stand.
-pub fn Newcomers.add_consequences(edit self, state: State, premise: Statement) {
+pub fn Newcomers.add_consequences(edit self, state: State, premise: Statement, edit tried: Tried) {
+  proved require @covers_tried(state, tried)
+  claim if succeeds { @covers_tried(state, tried) }
   claim @grew_from(old self, state)
   claim if @room is none { succeeds }
   claim every other: Line {
@@ -102,7 +105,7 @@ pub fn Newcomers.add_consequences(edit self, state: State, premise: Statement) {
       }
     }
 
-    @add_conclusions_from(state, name, applied, premise)
+    @add_conclusions_from(state, name, applied, premise, edit tried)
   }
 }
 
@@ -135,7 +138,8 @@ pub fn Newcomers.add_rule(edit self, state: State, name: Word) {
   claim if succeeds { @covers_rule(state, name) }
 
   applied = state.rulebook.get(name) else panic("the rule has been saved")
-  @add_conclusions(state, name, applied, Map())
+  var tried = Tried()
+  @add_conclusions(state, name, applied, Remainder { left: applied, bindings: Map() }, edit tried)
   prove every other: Line {
     every values: Bindings {
       if is_live(state, other) and other.is_instance(applied, values) {
@@ -158,8 +162,10 @@ fn Newcomers.add_conclusions_from(
   name: Word,
   applied: Rule,
   premise: Statement,
+  edit tried: Tried,
 ) {
-  proved require state.rulebook.row(name) == applied
+  proved require state.rulebook.row(name) == applied, @covers_tried(state, tried)
+  claim if succeeds { @covers_tried(state, tried) }
   claim @grew_from(old self, state)
   claim if @room is none { succeeds }
   claim every other: Line {
@@ -178,7 +184,9 @@ fn Newcomers.add_conclusions_from(
       }
     }
 
-    @add_conclusions(state, name, applied, pattern.bind(premise, Map()) else continue)
+    bindings = pattern.bind(premise, Map()) else continue
+    remainder = Remainder { left: applied.with_values(bindings), bindings }
+    @add_conclusions(state, name, applied, remainder, edit tried)
   }
 
   prove every other: Line {
@@ -202,35 +210,69 @@ spec fn Newcomers.covers_conclusion(self, state: State, applied: Rule, values: B
   }
 }
 
-// Adds what a rule concludes from these bindings.
+pub spec fn Newcomers.covers_tried(self, state: State, tried: Tried) -> Bool {
+  every finished: Rule {
+    every values: Bindings {
+      if tried.has(finished) { @covers_conclusion(state, finished, values) }
+    }
+  }
+}
+
+// What's left of a rule once some of its premises have been matched, with the values that they gave
+// written in. Many matches may leave the same: once `supplies(?firm,north)` has been matched, it
+// makes no difference which firm it was, unless ?firm appears elsewhere.
+data Remainder { left: Rule, bindings: Bindings }
+
+// To match what's left is to match the whole rule.
+spec fn Remainder.is_of(self, state: State, applied: Rule) -> Bool {
+  @left.conclusion.stands_for(applied.conclusion, @bindings) and every values: Bindings {
+    if extends(values, @bindings) and join.all_stand(state, @left.premises, values) {
+      join.all_stand(state, applied.premises, values)
+    }
+  }
+}
+
+// Adds all that the remainder of a rule concludes.
 fn Newcomers.add_conclusions(
   edit self,
   state: State,
   name: Word,
   applied: Rule,
-  bindings: Bindings,
+  take remainder: Remainder,
+  edit tried: Tried,
 ) {
-  proved require state.rulebook.row(name) == applied
+  proved require state.rulebook.row(name) == applied, remainder.is_of(state, applied)
+  proved require @covers_tried(state, tried)
+  claim if succeeds { @covers_tried(state, tried) }
   claim @grew_from(old self, state)
   claim if @room is none { succeeds }
   claim every values: Bindings {
-    if succeeds and extends(values, bindings) { @covers_conclusion(state, applied, values) }
+    if succeeds { @covers_conclusion(state, (old remainder).left, values) }
   }
 
-  var search = Search(state, applied.premises, bindings)
-  while search.next_new_conclusion(applied.conclusion) is some(complete) {
-    invariant every values: Bindings {
-      if search.leads_to(values) { join.all_stand(state, applied.premises, values) }
-    }
+  Remainder { left, bindings } = take remainder
 
-    invariant every values: Bindings {
-      if extends(values, bindings) {
-        search.leads_to(values) or @covers_conclusion(state, applied, values)
-      }
-    }
-
-    @add(line.of_rule(name, applied, complete))
+  // One line is enough, so `inhabited(north) IF lives_in(?home,north)` needn't try every home.
+  if left.conclusion.fill(Map()) is some(concluded) {
+    if state.stands(concluded) or @lines.has(concluded) { return }
+    var search = Search(state, left.premises, Map())
+    found = search.next_match() else return
+    return @add(line.of_rule(name, applied, rule.joined(bindings, found)))
   }
+
+  if tried.has(left) { return }
+  var rest = copy left
+  pattern = rest.premises.remove(join.first_to_match(state, left.premises))
+  var search = Search(state, [pattern], Map())
+  while search.next_match() is some(found) {
+    next = Remainder { left: rest.with_values(found), bindings: rule.joined(bindings, found) }
+
+    // allow(may-not-terminate): each level matches one of at most 16 premises, and passes on the rest
+    @add_conclusions(state, name, applied, next, edit tried)
+  }
+
+  // So they take only a small part of the memory that's kept free for what stands.
+  tried.add(left, state.standing_weight / applied.premises.size / line.max_premise_weight(applied))
 }
 
 fn Newcomers.add(edit self, found: Line) {

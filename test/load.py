@@ -57,6 +57,18 @@ class Peer:
         reply = self.ask(request)
         assert reply == [expected], (request[:80], reply)
 
+    def collect(self, cursor, predicates=""):
+        """Returns the lines of each event after the cursor."""
+        events, state = [], "more"
+        while state == "more":
+            *lines, ending = self.ask(f"COLLECT {cursor} {predicates}")
+            _, state, cursor = ending.split()
+            for line in lines:
+                if line.startswith(("GAINED", "LOST")):
+                    events.append([])
+                events[-1].append(line)
+        return events
+
     def count_events(self, predicate):
         """Returns the numbers of gains and of losses."""
         gained = lost = 0
@@ -88,10 +100,24 @@ def apply_from_many(name, requests, expected="OK applied", peers=64):
         list(pool.map(work, range(peers)))
 
 
-def timed(what, work):
+def while_tax_writes(request):
+    """Registry sends the request once, while tax keeps asserting. All of them have to be applied."""
+    tax, count = Peer("tax"), 0
+    with ThreadPoolExecutor(1) as pool:
+        applied = pool.submit(Peer().apply, request)
+        while not applied.done():
+            tax.apply(f"ASSERT x{count} 1 x({count})")
+            count += 1
+            time.sleep(1)
+        applied.result()
+
+
+def timed(what, work, limit=float("inf")):
     began = time.monotonic()
     result = work()
-    print(f"{what}: {time.monotonic() - began:.2f} s", flush=True)
+    seconds = time.monotonic() - began
+    print(f"{what}: {seconds:.2f} s", flush=True)
+    assert seconds < limit
     return result
 
 

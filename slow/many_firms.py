@@ -1,0 +1,60 @@
+#!/usr/bin/env python3
+"""Derives 100,000 discounts that have 2,000 lines each. It takes minutes, so the gate doesn't run it.
+
+Run it in an empty folder, with the built portal's path in PROGRAM and a free port in PORT.
+"""
+import pathlib
+import shutil
+import sys
+
+sys.path.insert(0, str(pathlib.Path(__file__).resolve().parent.parent / "test"))
+from load import Peer, apply_from_many, start, stop, timed, while_tax_writes
+
+PREMISES = ["lives_in(?home,?area)", "cold(?area)", "supplies(?firm,?area)"]
+WHY_COLD = [
+    "ASSERTED cold(north) registry e 1 BECAUSE frost(north)",
+    "FACT frost(north) registry d 1",
+    "OK stands",
+]
+
+
+def check(premises):
+    rule = f"r: discount(?home) IF {' '.join(premises)}\n"
+    shutil.rmtree("data", ignore_errors=True)
+    start(rule)
+    try:
+        firms = [f"ASSERT f{i:04} 1 supplies(f{i:04},north)" for i in range(2_000)]
+        homes = [f"ASSERT h{i:05} 1 lives_in(h{i:05},north)" for i in range(100_000)]
+        apply_from_many("registry", firms + homes)
+
+        peer = Peer()
+        timed("derive them", lambda: peer.apply("ASSERT c 1 cold(north)"), limit=30)
+        events = peer.collect(102_000)
+        gained = ["cold(north)"] + [f"discount(h{i:05})" for i in range(100_000)]
+        assert [event[:2] for event in events] == [
+            [f"GAINED {statement} {102_001 + i}", "CAUSE 102001 ASSERT registry c 1"]
+            for i, statement in enumerate(gained)
+        ]
+
+        peer.apply("ASSERT d 1 frost(north)")
+        peer.apply("ASSERT e 1 cold(north) BECAUSE frost(north)")
+        timed("derive them again", lambda: while_tax_writes("RETRACT c 1"), limit=30)
+        assert peer.collect(202_002, "cold discount") == []
+        assert peer.ask("WHY cold(north)") == WHY_COLD
+        stop()
+        start(rule)
+        assert Peer().ask("WHY cold(north)") == WHY_COLD
+
+        for without in ["", f"{rule}DISTRUST registry"]:
+            stop()
+            start(without)
+            assert Peer().ask("WHY discount(h99999)") == ["OK unsupported"]
+            stop()
+            timed("derive them at a restart", lambda: start(rule), limit=30)
+            assert Peer().ask("WHY discount(h99999)")[-1] == "OK stands"
+    finally:
+        stop()
+
+
+check(PREMISES)
+check(PREMISES[::-1])
