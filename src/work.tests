@@ -90,3 +90,22 @@ test "a change's work grows with the statements, and not with the lines that a r
   large = steps_by_cause(rule, 4 * homes, 4 * firms, 4 * empty_areas)
   expect large.filter((cause, steps) => steps > 5 * small[cause]).keys() == []
 }
+
+// ## Retracting spare support
+
+test "retracting all firms but the last doesn't move every discount each time" {
+  set_time_limit(120s)
+  var portal = Portal {}
+  portal.configure(firms_rule)
+  apply_each(edit portal, 60, "ASSERT h# 1 lives_in(h#,north)")
+  apply_each(edit portal, 100, "ASSERT f# 1 supplies(f#,north)")
+  portal.apply("registry", ["ASSERT c 1 cold(north)"])
+
+  to_move_all = steps_of(() => portal.apply("registry", ["RETRACT f0000 1"]))
+  others = List.filled_by(98, i => "RETRACT f{(i + 1).zero_pad(4)} 1")
+  expect others.sum(request => steps_of(() => portal.apply("registry", [request])))
+    < 20 * to_move_all
+
+  expect portal.send("tax", "COLLECT 221 discount") == "OK done 320"
+  expect portal.send("tax", "WHY discount(h0007)").contains("FACT supplies(f0099,north)")
+}
