@@ -1,4 +1,5 @@
 // Counts the steps that changes take. Unlike times, those are the same on every machine.
+import random
 import runtime
 import ./portal { Portal }
 
@@ -108,4 +109,60 @@ test "retracting all firms but the last doesn't move every discount each time" {
 
   expect portal.send("tax", "COLLECT 221 discount") == "OK done 320"
   expect portal.send("tax", "WHY discount(h0007)").contains("FACT supplies(f0099,north)")
+}
+
+const cold_rule = "r: discount(?home) IF lives_in(?home,?area) cold(?area)"
+
+// Each is a rules file, and one more request for each firm, by which any one firm is enough.
+const ways_to_need_a_firm = [
+  (firms_rule, "ASSERT c# 1 cold(north)"),
+  ("r: discount(?home) IF supplies(?firm,?any) lives_in(?home,north)", "ASSERT a# 1 approved(f#)"),
+  (
+    "r: discount(?home) IF lives_in(?home,?area) supplies(?firm,?area) approved(?firm)",
+    "ASSERT a# 1 approved(f#)",
+  ),
+  ("{cold_rule}\ns: cold(?area) IF supplies(?firm,?area)", "ASSERT a# 1 approved(f#)"),
+  (cold_rule, "ASSERT c# 1 cold(north) BECAUSE supplies(f#,north)"),
+]
+
+type Order = rising | falling | shuffled | from_both_ends | from_the_middle
+
+fn in_order(order: Order, count: Size) -> List<Int> {
+  var numbers = List.filled_by(count, i => i), rng = random.new(1)
+  match order {
+    :rising => {}
+    :falling => numbers.reverse()
+    :shuffled => rng.shuffle(edit numbers)
+    :from_both_ends => numbers.sort_by(i => min(i, count - 1 - i))
+    :from_the_middle => numbers.sort_by(i => (i - count / 2).abs())
+  }
+
+  numbers
+}
+
+test "in any order, retracting 99 spare firms costs less than moving all discounts 20 times" {
+  set_time_limit(120s)
+  (file, for_each_firm) = each(ways_to_need_a_firm)
+  var portal = Portal {}
+  portal.configure(file)
+  apply_each(edit portal, 60, "ASSERT h# 1 lives_in(h#,north)")
+  apply_each(edit portal, 100, for_each_firm)
+  apply_each(edit portal, 100, "ASSERT f# 1 supplies(f#,north)")
+
+  // They all rest on the first firm to begin with.
+  var trial = copy portal
+  to_move_all = steps_of(() => trial.apply("registry", ["RETRACT f0000 1"]))
+
+  var firms = in_order(each(Order.all), 100).map(i => "f{i.zero_pad(4)}")
+  last = firms.pop() else panic("there are 100")
+  expect firms.sum(firm => steps_of(() => portal.apply("registry", ["RETRACT {firm} 1"])))
+    < 20 * to_move_all
+
+  // No discount is lost until the last firm goes, and then each loss names just that one.
+  expect portal.send("tax", "COLLECT 0 discount").count("LOST ") == 0
+  cursor = portal.state.history.last_event
+  portal.apply("registry", ["RETRACT {last} 1"])
+  losses = portal.send("tax", "COLLECT {cursor} discount")
+  expect losses.count("LOST ") == 60 and losses.count("FACT supplies(") == 60
+  expect losses.count("FACT supplies({last},north)") == 60
 }
