@@ -34,6 +34,7 @@ None.
 - Every statement that stands is a conclusion that peers can collect, including an original fact.
 - A statement that holds both before and after a change is neither lost nor gained, even if its
   support is different.
+- Where several chains support a statement, a new explanation may show any one of them.
 - A change's losses are listed before its gains. A page may end partway through a change, so a
   peer's copy is only sure to be consistent after `OK done`.
 - A page ends after 1,000 events or lines, or once it has 256 KB. An event always comes with its

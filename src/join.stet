@@ -1,4 +1,6 @@
 // Finds the ways to match a rule's premises to statements that stand, one at a time.
+import fnv
+import random
 import server/store
 import ./rule { Bindings, Pattern, extends }
 import ./state { ArgumentKey, Standing, State }
@@ -17,8 +19,16 @@ data Partial { patterns: List<Pattern>, bindings: Bindings }
 // The statements that are still to be tried for one pattern, and what's left after it.
 data Choice { pattern: Pattern, candidates: Candidates, rest: Partial }
 
+// Where a search begins among each pattern's candidates. It goes round them all from there.
+pub type Start = first | drawn
+
 // A depth-first search, which goes on from `ready` if there is one, or else from its last choice.
-pub type Search { pub readonly state: read State, ready: Partial?, choices: List<Choice> = [] }
+pub type Search {
+  pub readonly state: read State,
+  start: Start,
+  ready: Partial?,
+  choices: List<Choice> = [],
+}
   claim every choice in @choices { choice.candidates.are_in(@state) }
 
 // The search has yet to come to a match that these values agree with.
@@ -39,14 +49,19 @@ spec fn Choice.leads_to(self, state: State, values: Bindings) -> Bool {
 }
 
 // Begins a search for the ways to extend the bindings so that all of these patterns stand.
-pub fn Search.new(state: State, take patterns: List<Pattern>, take bindings: Bindings) -> Search {
+pub fn Search.new(
+  state: State,
+  take patterns: List<Pattern>,
+  take bindings: Bindings,
+  start: Start = :first,
+) -> Search {
   from state
   claim identical(result.state, state)
   claim every values: Bindings {
     result.leads_to(values) == (extends(values, bindings) and all_stand(state, patterns, values))
   }
 
-  Search { state, ready: Partial { patterns, bindings } }
+  Search { state, start, ready: Partial { patterns, bindings } }
 }
 
 pub fn Search.next_match(edit self) -> Bindings? {
@@ -138,7 +153,13 @@ fn Search.go_on_from(edit self, take partial: Partial) {
     :by_prefix(prefix) => :by_prefix(@state.standing.all().with_prefix(prefix))
   }
 
-  @choices.push(Choice { pattern, candidates, rest })
+  if @start is :first { return @choices.push(Choice { pattern, candidates, rest }) }
+
+  // Each conclusion gets its own draw, and a new one whenever a statement has been lost or gained.
+  seed = "{rest.bindings.values().join(" ")} {@state.history.last_event}"
+  drawn = candidates.draw(seed) else return
+  @choices.push(Choice { pattern, candidates: candidates.before(drawn), rest })
+  @choices.push(Choice { pattern, candidates: candidates.from(drawn), rest })
 }
 
 // ## Finding candidates
@@ -222,5 +243,47 @@ fn Candidates.next(edit self) -> Statement? {
   match edit self {
     :by_argument(rows) => copy (try rows.next()).key()
     :by_prefix(rows) => copy (try rows.next()).key()
+  }
+}
+
+fn Candidates.from(take self, start: Str) -> Candidates {
+  from self
+
+  match take self {
+    :by_argument(rows) => :by_argument(rows.from(start))
+    :by_prefix(rows) => :by_prefix(rows.from(start))
+  }
+}
+
+fn Candidates.before(take self, end: Str) -> Candidates {
+  from self
+
+  match take self {
+    :by_argument(rows) => :by_argument(rows.before(end))
+    :by_prefix(rows) => :by_prefix(rows.before(end))
+  }
+}
+
+// Returns one of them at random, and the same one for the same seed. A walk can't skip to its nth
+// row, so this draws a byte at a time, wherever the statements that are left differ.
+fn Candidates.draw(self, seed: Str) -> Statement? {
+  var rng = random.new(fnv.hash_64(seed)), left = copy self, at: Size = 0
+  var first = try left.next()
+  loop {
+    last = @last_with_prefix(first[..at]) else panic("the first has that prefix")
+    if first == last { return first }
+
+    // No statement begins with the whole of another.
+    while first[at] == last[at] { at += 1 }
+    left = @from("{first[..at]}{Char(u8(rng.between(first[at], last[at])))}")
+    first = left.next() else panic("the last is no earlier than that")
+    at += 1
+  }
+}
+
+fn Candidates.last_with_prefix(self, prefix: Str) -> Statement? {
+  match self {
+    :by_argument(rows) => rows.with_prefix(prefix).reversed().limit(1).keys().pop()
+    :by_prefix(rows) => rows.with_prefix(prefix).reversed().limit(1).keys().pop()
   }
 }

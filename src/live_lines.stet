@@ -1,7 +1,9 @@
 // Finds the live lines for one statement, one at a time, since a rule may give it very many.
+import fnv
+import splitmix
 import server/store
 import ./assertion { Key, Revision }
-import ./join { Search }
+import ./join { Search, Start }
 import ./line { Line }
 import ./meaning { is_live }
 import ./rule { Bindings, Rule }
@@ -12,6 +14,7 @@ import ./statement { Statement, Word }
 pub type LiveLines {
   pub readonly state: read State,
   pub readonly statement: Statement,
+  start: Start,
   asserted: store.Iter<Key, Revision, store.InMemory, store.ByIndex<Key>>,
   deriving: Deriving? = none,
   later_rules: List<(Word, Rule)>,  // The next one is last.
@@ -55,7 +58,7 @@ pub spec fn LiveLines.leads_to(self, line: Line) -> Bool {
   }
 }
 
-pub fn LiveLines.new(state: State, statement: Statement) -> LiveLines {
+pub fn LiveLines.new(state: State, statement: Statement, start: Start = :first) -> LiveLines {
   claim identical(result.state, state) and result.statement == statement
   claim every line: Line {
     if line.statement == statement and is_live(state, line) { result.leads_to(line) }
@@ -64,7 +67,7 @@ pub fn LiveLines.new(state: State, statement: Statement) -> LiveLines {
   var later_rules = state.rulebook.all().to_list()
   later_rules.reverse()
   asserted = state.revisions.all_with_key(it => it.statement, statement)
-  LiveLines { state, statement, asserted, later_rules }
+  LiveLines { state, statement, start, asserted, later_rules }
 }
 
 pub fn LiveLines.next(edit self) -> Line? {
@@ -97,7 +100,7 @@ pub fn LiveLines.next(edit self) -> Line? {
     }
 
     (name, applied) = try @later_rules.pop()
-    @deriving = begin_deriving(@state, @statement, name, applied)
+    @deriving = begin_deriving(@state, @statement, name, applied, @start)
   }
 }
 
@@ -110,8 +113,37 @@ pub fn LiveLines.next_distinct(edit self) -> Line? {
   }
 }
 
+// Returns a live line for a statement that has lost its own. If all such statements took their
+// first, an agency that retracted its spare facts in order would move every one of them each time.
+pub fn draw(state: State, statement: Statement) -> Line? {
+  claim if result is some(found) { found.statement == statement and is_live(state, found) }
+  claim every line: Line {
+    if line.statement == statement and is_live(state, line) { result is not none }
+  }
+
+  var live = LiveLines(state, statement, :drawn)
+  var chosen = try live.next()
+  if chosen.premises.is_empty() { return chosen }
+
+  // A rule's line has been drawn already. An assertion draws lots with those that come after it.
+  while live.asserted.next() is some(row) {
+    found = line.of_revision(row.key(), row.value(), state.trust) else continue
+    if state.all_stand(found.premises) and lot_of(found) < lot_of(chosen) { chosen = found }
+  }
+
+  chosen
+}
+
+fn lot_of(found: Line) -> u64 { splitmix.mix(fnv.hash_64(found.written())) }
+
 // Returns none if the rule can't conclude this statement.
-fn begin_deriving(state: State, statement: Statement, name: Word, applied: Rule) -> Deriving? {
+fn begin_deriving(
+  state: State,
+  statement: Statement,
+  name: Word,
+  applied: Rule,
+  start: Start,
+) -> Deriving? {
   from state
   proved require state.rulebook.row(name) == applied
   claim if result is some(deriving) { deriving.is_for(state, statement) }
@@ -131,7 +163,7 @@ fn begin_deriving(state: State, statement: Statement, name: Word, applied: Rule)
   }
 
   bindings = try applied.conclusion.bind(statement, Map())
-  Deriving { name, applied, search: Search(state, applied.premises, bindings) }
+  Deriving { name, applied, search: Search(state, applied.premises, bindings, start) }
 }
 
 fn Deriving.next(edit self, state: State, statement: Statement) -> Line? {

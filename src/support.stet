@@ -64,8 +64,7 @@ pub fn Newcomers.add_supported(edit self, state: State, statements: Set<Statemen
       }
     }
 
-    var live = LiveLines(state, statement)
-    if live.next() is some(found) { @add_if_live(state, found) }
+    if live_lines.draw(state, statement) is some(found) { @add_if_live(state, found) }
   }
 }
 

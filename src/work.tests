@@ -1,7 +1,10 @@
 // Counts the steps that changes take. Unlike times, those are the same on every machine.
 import random
 import runtime
+import ./assertion { Revision }
 import ./portal { Portal }
+import ./revise
+import ./statement { Word }
 
 const firms_rule = "r: discount(?home) IF lives_in(?home,?area) cold(?area) supplies(?firm,?area)"
 
@@ -94,6 +97,17 @@ test "a change's work grows with the statements, and not with the lines that a r
 
 // ## Retracting spare support
 
+// This leaves out Portal's checks, which read all that stands after each request.
+fn steps_to_retract(edit portal: Portal, ids: [Text]) -> Int {
+  retraction = Revision { version: 1, assertion: none }
+  steps_of(() => {
+    for id in ids {
+      expect revise.submit(edit portal.state, ("registry", Word(id)), retraction, portal.quotas)
+        is :applied
+    }
+  })
+}
+
 test "retracting all firms but the last doesn't move every discount each time" {
   set_time_limit(120s)
   var portal = Portal {}
@@ -102,10 +116,9 @@ test "retracting all firms but the last doesn't move every discount each time" {
   apply_each(edit portal, 100, "ASSERT f# 1 supplies(f#,north)")
   portal.apply("registry", ["ASSERT c 1 cold(north)"])
 
-  to_move_all = steps_of(() => portal.apply("registry", ["RETRACT f0000 1"]))
-  others = List.filled_by(98, i => "RETRACT f{(i + 1).zero_pad(4)} 1")
-  expect others.sum(request => steps_of(() => portal.apply("registry", [request])))
-    < 20 * to_move_all
+  to_move_all = steps_to_retract(edit portal, ["f0000"])
+  others = List.filled_by(98, i => "f{(i + 1).zero_pad(4)}")
+  expect steps_to_retract(edit portal, others) < 20 * to_move_all
 
   expect portal.send("tax", "COLLECT 221 discount") == "OK done 320"
   expect portal.send("tax", "WHY discount(h0007)").contains("FACT supplies(f0099,north)")
@@ -151,12 +164,11 @@ test "in any order, retracting 99 spare firms costs less than moving all discoun
 
   // They all rest on the first firm to begin with.
   var trial = copy portal
-  to_move_all = steps_of(() => trial.apply("registry", ["RETRACT f0000 1"]))
+  to_move_all = steps_to_retract(edit trial, ["f0000"])
 
   var firms = in_order(each(Order.all), 100).map(i => "f{i.zero_pad(4)}")
   last = firms.pop() else panic("there are 100")
-  expect firms.sum(firm => steps_of(() => portal.apply("registry", ["RETRACT {firm} 1"])))
-    < 20 * to_move_all
+  expect steps_to_retract(edit portal, firms) < 20 * to_move_all
 
   // No discount is lost until the last firm goes, and then each loss names just that one.
   expect portal.send("tax", "COLLECT 0 discount").count("LOST ") == 0

@@ -1,0 +1,49 @@
+#!/usr/bin/env python3
+"""Retracts 300 firms from under 50,000 discounts. It takes minutes, so the gate doesn't run it.
+
+Run it in an empty folder, with the built portal's path in PROGRAM and a free port in PORT.
+"""
+import pathlib
+import random
+import shutil
+import sys
+
+sys.path.insert(0, str(pathlib.Path(__file__).resolve().parent.parent / "test"))
+from load import Peer, apply_from_many, start, stop, timed
+
+FIRMS = [f"f{i:04}" for i in range(300)]
+
+
+def firms_in(lines):
+    return {word for line in lines for word in line.split() if word.startswith("supplies(")}
+
+
+def check(name, order):
+    shutil.rmtree("data", ignore_errors=True)
+    start("r: discount(?home) IF lives_in(?home,?area) cold(?area) supplies(?firm,?area)")
+    try:
+        homes = [f"ASSERT h{i:05} 1 lives_in(h{i:05},north)" for i in range(50_000)]
+        firms = [f"ASSERT {firm} 1 supplies({firm},north)" for firm in FIRMS]
+        apply_from_many("registry", homes + firms)
+        peer = Peer()
+        peer.apply("ASSERT c 1 cold(north)")
+
+        *spares, last = order
+        timed(name, lambda: [peer.apply(f"RETRACT {firm} 1") for firm in spares], limit=60)
+        assert peer.ask("COLLECT 100301 discount") == ["OK done 100600"]
+        assert firms_in(peer.ask("WHY discount(h00007)")) == {f"supplies({last},north)"}
+
+        timed("the last firm", lambda: peer.apply(f"RETRACT {last} 1"))
+        events = peer.collect(100_600)
+        lost = [f"discount(h{i:05})" for i in range(50_000)] + [f"supplies({last},north)"]
+        assert [event[0] for event in events] == [
+            f"LOST {statement} {100_601 + i}" for i, statement in enumerate(lost)
+        ]
+        assert all(firms_in(event) == {f"supplies({last},north)"} for event in events)
+    finally:
+        stop()
+
+
+check("rising", FIRMS)
+check("falling", FIRMS[::-1])
+check("shuffled", random.Random(1).sample(FIRMS, len(FIRMS)))
