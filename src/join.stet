@@ -182,20 +182,32 @@ pub fn first_to_match(state: State, patterns: [Pattern]) -> Int {
   narrowest(state, patterns, Map()).0
 }
 
-// Returns the position of the pattern that has the fewest candidates, and the way to find them.
+// Returns the position of a pattern that has few candidates, and the way to find them.
 fn narrowest(state: State, patterns: [Pattern], bindings: Bindings) -> (Int, Lookup) {
   claim patterns.get(result.0) is some(pattern) and result.1.suits(pattern, bindings)
 
-  var lookups = patterns.map(pattern => narrowest_lookup(state, pattern, bindings))
-  best = lookups.find_min_by(lookup => candidate_count(state, lookup))
+  for at, pattern in patterns {
+    if pattern.fill(bindings) is some(statement) { return (at, :exact(statement)) }
+  }
+
+  var options = List<(Int, Lookup)>()
+  for at, pattern in patterns {
+    invariant every (place, lookup) in options {
+      patterns.get(place) is some(matched) and lookup.suits(matched, bindings)
+    }
+
+    options.append(lookups_for(pattern, bindings).map(lookup => (at, lookup)))
+  }
+
+  // A count is slow if its rows are new, so none is made unless there's a choice.
+  if options.size == 1 { return options[0] }
+  options.min_by(((_, lookup)) => candidate_count(state, lookup))
     else panic("each variable of a conclusion is in a premise")
-  (best, lookups.swap_remove(best))
 }
 
-fn narrowest_lookup(state: State, pattern: Pattern, bindings: Bindings) -> Lookup {
-  claim result.suits(pattern, bindings)
-
-  if pattern.fill(bindings) is some(statement) { return :exact(statement) }
+// Returns the ways to find the candidates for a pattern that lacks some of its values.
+fn lookups_for(pattern: Pattern, bindings: Bindings) -> List<Lookup> {
+  claim every lookup in result { lookup.suits(pattern, bindings) }
 
   var lookups = List<Lookup>()
   for position, term in pattern.terms {
@@ -205,7 +217,7 @@ fn narrowest_lookup(state: State, pattern: Pattern, bindings: Bindings) -> Looku
     lookups.push(:by_argument((pattern.predicate, position, value)))
   }
 
-  lookups.min_by(lookup => candidate_count(state, lookup)) else :by_prefix("{pattern.predicate}(")
+  if lookups.is_empty() { [:by_prefix("{pattern.predicate}(")] } else { lookups }
 }
 
 fn candidate_count(state: State, lookup: Lookup) -> Int {
