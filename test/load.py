@@ -12,7 +12,7 @@ from concurrent.futures import ThreadPoolExecutor
 
 SIZE = int(sys.argv[1]) if len(sys.argv) > 1 else 20_000
 PORT = int(os.environ["PORT"])
-PEERS = ",".join(f"{name}:the-load-test-token-of-{name}" for name in ["tax", "registry"])
+PEERS = ",".join(f"{name}:the-load-test-token-of-{name}" for name in ["tax", "registry", "energy"])
 RULES = """
 heating: discount(?home) IF lives_in(?home,?district) cold(?district)
 inhabited: inhabited(?district) IF lives_in(?home,?district)
@@ -40,7 +40,7 @@ def stop():
 
 class Peer:
     def __init__(self, name="registry"):
-        self.socket = socket.create_connection(("127.0.0.1", PORT), timeout=600)
+        self.socket = socket.create_connection(("127.0.0.1", PORT), timeout=1_800)
         self.replies = self.socket.makefile()
         assert self.ask(f"AUTH the-load-test-token-of-{name}") == [f"OK {name}"]
 
