@@ -153,13 +153,25 @@ fn Search.go_on_from(edit self, take partial: Partial) {
     :by_prefix(prefix) => :by_prefix(@state.standing.all().with_prefix(prefix))
   }
 
-  if @start is :first { return @choices.push(Choice { pattern, candidates, rest }) }
+  @add_choice(Choice { pattern, candidates, rest })
+}
+
+fn Search.add_choice(edit self, take choice: Choice) {
+  proved require choice.candidates.are_in(@state), choice.candidates.is_unread()
+  claim identical(@state, old @state)
+  claim every values: Bindings {
+    @leads_to(values) == ((old self).leads_to(values) or (old choice).leads_to(@state, values))
+  }
+
+  if @start is :first { return @choices.push(choice) }
 
   // Each conclusion gets its own draw, and a new one whenever a statement has been lost or gained.
-  seed = "{rest.bindings.values().join(" ")} {@state.history.last_event}"
-  drawn = candidates.draw(seed) else return
-  @choices.push(Choice { pattern, candidates: candidates.before(drawn), rest })
-  @choices.push(Choice { pattern, candidates: candidates.from(drawn), rest })
+  seed = "{choice.rest.bindings.values().join(" ")} {@state.history.last_event}"
+  drawn = choice.candidates.draw(seed) else return @choices.push(choice)
+  Choice { pattern, candidates, rest } = take choice
+  (earlier, later) = candidates.split_at(drawn)
+  @choices.push(Choice { pattern, candidates: earlier, rest })
+  @choices.push(Choice { pattern, candidates: later, rest })
 }
 
 // ## Finding candidates
@@ -239,14 +251,19 @@ spec fn Candidates.has(self, statement: Statement) -> Bool {
   }
 }
 
-// They all stand, and the walk will skip none of them.
-spec fn Candidates.are_in(self, state: State) -> Bool {
+// The walk will skip none of them.
+spec fn Candidates.is_exact(self) -> Bool {
   plan = match self {
     :by_argument(rows) => rows.plan
     :by_prefix(rows) => rows.plan
   }
 
-  plan.is_exact and not plan.is_limited and every statement: Statement {
+  plan.is_exact and not plan.is_limited
+}
+
+// They all stand, too.
+spec fn Candidates.are_in(self, state: State) -> Bool {
+  @is_exact() and every statement: Statement {
     if @has(statement) { state.holds(statement) }
   }
 }
@@ -258,21 +275,25 @@ fn Candidates.next(edit self) -> Statement? {
   }
 }
 
-fn Candidates.from(take self, start: Str) -> Candidates {
-  from self
-
-  match take self {
-    :by_argument(rows) => :by_argument(rows.from(start))
-    :by_prefix(rows) => :by_prefix(rows.from(start))
+spec fn Candidates.is_unread(self) -> Bool {
+  match self {
+    :by_argument(rows) => identical(rows.rows_left(), rows.plan.rows)
+    :by_prefix(rows) => identical(rows.rows_left(), rows.plan.rows)
   }
 }
 
-fn Candidates.before(take self, end: Str) -> Candidates {
+// Returns those that come before this text, and the rest.
+fn Candidates.split_at(take self, at: Str) -> (Candidates, Candidates) {
   from self
+  proved require @is_exact(), @is_unread()
+  claim result.0.is_exact() and result.1.is_exact()
+  claim every statement: Statement {
+    (old self).has(statement) == (result.0.has(statement) or result.1.has(statement))
+  }
 
   match take self {
-    :by_argument(rows) => :by_argument(rows.before(end))
-    :by_prefix(rows) => :by_prefix(rows.before(end))
+    :by_argument(rows) => (:by_argument(rows.before(at)), :by_argument(rows.from(at)))
+    :by_prefix(rows) => (:by_prefix(rows.before(at)), :by_prefix(rows.from(at)))
   }
 }
 
@@ -287,7 +308,7 @@ fn Candidates.draw(self, seed: Str) -> Statement? {
 
     // No statement begins with the whole of another.
     while first[at] == last[at] { at += 1 }
-    left = @from("{first[..at]}{Char(u8(rng.between(first[at], last[at])))}")
+    left = @split_at("{first[..at]}{Char(u8(rng.between(first[at], last[at])))}").1
     first = left.next() else panic("the last is no earlier than that")
     at += 1
   }

@@ -262,8 +262,18 @@ fn Newcomers.add_conclusions(
   if tried.has(left) { return }
   var rest = copy left
   pattern = rest.premises.remove(join.first_to_match(state, left.premises))
+  spec matched = [pattern]
   var search = Search(state, [pattern], Map())
   while search.next_match() is some(found) {
+    invariant @grew_from(old self, state) and @covers_tried(state, tried)
+    invariant every values: Bindings {
+      if search.leads_to(values) { join.all_stand(state, matched, values) }
+    }
+
+    invariant every values: Bindings {
+      search.leads_to(values) or @covers_conclusion(state, left, values)
+    }
+
     next = Remainder { left: rest.with_values(found), bindings: rule.joined(bindings, found) }
 
     // allow(may-not-terminate): each level matches one of at most 16 premises, and passes on the rest
