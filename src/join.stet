@@ -308,7 +308,7 @@ fn Candidates.draw(self, seed: Str) -> Statement? {
 
     // No statement begins with the whole of another.
     while first[at] == last[at] { at += 1 }
-    left = @split_at("{first[..at]}{Char(u8(rng.between(first[at], last[at])))}").1
+    left = (copy self).split_at("{first[..at]}{Char(u8(rng.between(first[at], last[at])))}").1
     first = left.next() else panic("the last is no earlier than that")
     at += 1
   }

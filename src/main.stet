@@ -11,7 +11,6 @@ import system
 import tasks
 import server/config
 import server/listener
-import server/rules
 import server/saved_state
 import server/saved_state_disk
 import server/store
@@ -22,10 +21,14 @@ import ./rule { InvalidRule, RulesFile }
 import ./state { State, database }
 import ./statement { Word }
 import ./talk
+import ./turns
 
 // Ids only change at a peer's request, and that function's claims say whose.
 claim never uses State.put_revision except [talk.handle_connection]
 claim never uses State.move_to_forgotten except [talk.handle_connection]
+
+// No change goes straight to the store, which might drop a long one.
+claim never uses saved_state.Database.change except [turns.change]
 
 data Options is cli.Cli {
   listen: net.Address,  // where peers connect
@@ -63,7 +66,7 @@ fn check_agencies(file: RulesFile, tokens: config.Tokens) {
 }
 
 fn apply_rules(file: RulesFile, quotas: Quotas) {
-  database.change(rules.no_caller(), (state, tx) => {
+  turns.change((state, tx) => {
     // An agency that has filled the store mustn't stay trusted for that.
     if not revise.adds_support(state, file.rules, file.trust) { tx.allow_when_full() }
     revise.configure(edit state, file.rules, file.trust, quotas)

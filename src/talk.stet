@@ -5,7 +5,6 @@ import tasks
 import server/auth_throttle
 import server/config
 import server/listener
-import server/rules
 import server/saved_state
 import server/slots
 import server/store
@@ -18,6 +17,7 @@ import ./quota { Quotas }
 import ./revise
 import ./state { State, database }
 import ./statement { Word }
+import ./turns
 
 pub const options: listener.Options = listener.Options {
   idle_timeout: 5m,
@@ -143,7 +143,7 @@ fn answer(peer: Word, query: Query) -> Text {
 
 fn submit(key: Key, revision: Revision, quotas: Quotas) -> Text {
   quotas_now = quotas.as_of_now()
-  (verdict, reply) = database.change(rules.no_caller(), (state, tx) => {
+  (verdict, reply) = turns.change((state, tx) => {
     // A full store mustn't keep a wrong conclusion standing.
     claim before revise.submit(draft, _, _, _) {
       if revision.assertion is none and draft.revisions.row(key)?.assertion is not none {
@@ -164,7 +164,7 @@ fn submit(key: Key, revision: Revision, quotas: Quotas) -> Text {
 }
 
 fn forget(key: Key) {
-  database.change(rules.no_caller(), (state, tx) => {
+  turns.change((state, tx) => {
     // No quota refuses it, and so nor does a full store.
     claim before revise.forget(_, _) { saved_state.Tx.allow_when_full called }
 
