@@ -20,6 +20,8 @@ None.
 11. Forgetting an id makes nothing stand or fall, and changes nothing that a peer collects,
     including past explanations that name the id.
 12. A start that fails changes nothing that stands, and nothing that a peer collects.
+13. A valid write, or change of rules or trust, is never dropped for the time that it takes or
+    because others are writing. It's saved as one, with all that follows from it.
 
 ## Other rules
 - Every peer may read every statement, even a peer that's distrusted.
@@ -27,6 +29,8 @@ None.
 - All agencies share the room, distrusted or not, and disregarded assertions take their part of it.
   So one agency can use it up, and the others can then only retract and forget.
 - A write has no time limit, and other writes wait for it.
+- A write that's still behind another after 90 seconds is sent again by the portal itself. If it was
+  being saved at just that moment, it counts once, but its reply is `OK repeated`.
 - An assertion whose premises don't all stand is kept, and takes effect whenever they do.
 - The order of an assertion's premises doesn't matter, and nor do repeats. Letter case does.
 - Statements don't contradict each other. If two agencies put a household in different districts,

@@ -268,6 +268,26 @@ test "a shutdown waits for a write that has begun" {
   })
 }
 
+test "writes that wait minutes for each other and the disk are all saved" {
+  set_time_limit(120s)
+  with_server(() => {
+    for peer in peers { _ = write_bytes(peer, "AUTH {token_of(peer)}\n", 10s) }
+
+    sync_time = each(20s, 45s, 150s)
+    set_disk_fault(:slow(sync_time))
+    replies = tasks.map(peers, peer => write_bytes(peer, "ASSERT 1 1 by({peer})\n", 10m).bytes())
+    set_disk_fault(:ok)
+
+    // The portal sends one again itself if it's still behind another after 90 s.
+    expect replies.all(
+      reply => reply == "OK applied\n" or (sync_time > 20s and reply == "OK repeated\n")
+    )
+    power_loss()
+    start([])
+    expect headlines("by").count("GAINED") == 3
+  })
+}
+
 test "a peer that doesn't take its reply holds up its own reads, and nothing else" {
   with_server(() => {
     // Each reply is more than the network holds.

@@ -50,9 +50,7 @@ fn work_on_store(writer: Int, work: Duration) {
   _ = tasks.uncanceled(forever, () => tasks.sleep(sync_time))
 }
 
-test "however long changes take, and whenever they come, each is saved and none is redone" (
-  seed: u64,
-) {
+test "however long changes take, and whenever they come, each is saved" (seed: u64) {
   set_time_limit(120s)
   var rng = random.new(seed)
   times = [0s, 1s, 29s, 31s, 59s, 119s, 121s, 5m]
@@ -65,10 +63,24 @@ test "however long changes take, and whenever they come, each is saved and none 
     run(() => work_on_store(writer, work))
   })
 
-  // That's when they'd end if they simply went one after another.
+  // A change that begins just as it's told to leave is worked out twice.
   var due = 0s
-  for (arrival, work) in writes.sorted_by(write => write.0) { due = max(due, arrival) + work + 6s }
+  for (arrival, work) in writes.sorted_by(write => write.0) {
+    due = max(due, arrival) + work * 2 + sync_time + 1s
+  }
+
   expect Clock.now() - began <= due
+}
+
+test "long changes that wait for each other are each worked out once" {
+  began = Clock.now()
+  gap = each(0s, 1s, 1m)
+  _ = tasks.map_index(4, writer => {
+    _ = tasks.sleep(gap * writer)
+    run(() => work_on_store(writer, 5m))
+  })
+
+  expect Clock.now() - began < 21m
 }
 
 test "a change is made again if the store drops it for its own upkeep" {
@@ -85,4 +97,24 @@ test "quick changes wait for the disk together" {
   began = Clock.now()
   _ = tasks.map_index(10, writer => run(() => work_on_store(writer, 0s)))
   expect Clock.now() - began < 2 * sync_time
+}
+
+test "a change that fails for anything but time isn't made again" {
+  expect run(() => { fail error.failed("the disk is full", :full, :store) }) fails error.Error {
+    cause: :full,
+    ..,
+  }
+}
+
+test "a shutdown ends the wait behind a long change" {
+  began = Clock.now()
+  arrival = each(1s, 1m)
+  _ = tasks.all(
+    () => run(() => work_on_store(1, 5m)),
+    () => {
+      _ = tasks.sleep(arrival)
+      expect tasks.limit_waits(10s, () => run(() => work_on_store(2, 0s))) fails error.Error { .. }
+      expect Clock.now() - began < arrival + 11s
+    },
+  )
 }
