@@ -98,13 +98,13 @@ fn main() {
   quotas = Quotas.for_memory(runtime.read(:memory_limit))
   data: Path = options.data?.path() else "data"
   with saved_state.Store = saved_state_disk.open_in(database, data, store_options) {
-    database.upkeep().run(() => {
-      check_agencies(file, tokens)
+    check_agencies(file, tokens)
 
-      // Nothing may refuse the start once the rules are saved. Peers that connect meanwhile wait.
-      socket = net.listen(options.listen.host, options.listen.port)
-      apply_rules(file, quotas.as_of_now())
-      serve(socket, options.listen, tokens, quotas)
-    })
+    // Nothing may refuse the start once the rules are saved. Peers that connect meanwhile wait.
+    socket = net.listen(options.listen.host, options.listen.port)
+
+    // This comes before the store's upkeep begins, which could make a long change start again.
+    apply_rules(file, quotas.as_of_now())
+    database.upkeep().run(() => serve(socket, options.listen, tokens, quotas))
   }
 }

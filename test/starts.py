@@ -3,6 +3,7 @@
 
 The test runner sets PROGRAM and PORT.
 """
+import contextlib
 import socket
 
 from load import PORT, Peer, apply_from_many, launch, start, stop
@@ -32,9 +33,24 @@ def check(exit_code, extra_line="", **how):
         stop()
 
 
+def check_an_early_peer():
+    """It connects as soon as it can, while a start derives 10,000 pairs."""
+    server = launch("pairs: pair(?a,?b) IF home(?a) flat(?b)")
+    try:
+        while server.poll() is None:
+            with contextlib.suppress(ConnectionRefusedError):
+                assert Peer().ask("WHY discount(h1)") == ["OK unsupported"]
+                return
+        raise AssertionError("the portal didn't start")
+    finally:
+        server.kill()
+        server.wait()
+
+
 try:
     start(USUAL)
     apply_from_many("registry", [f"ASSERT h{i} 1 home(h{i})" for i in range(200)])
+    apply_from_many("registry", [f"ASSERT f{i} 1 flat(f{i})" for i in range(50)])
     Peer("tax").apply("ASSERT t 1 low_income(h1)")
     Peer().apply("ASSERT c 1 cold(north)", "OK disregarded")
     seen = what_peers_see()
@@ -45,10 +61,12 @@ try:
     check(2, "not a rule")
     check(2, "DISTRUST stranger")
     check(2, PEERS="")
+    check(2, BACKUP_MAX_LAG="soon")
     check(2, "pairs: pair(?a,?b) IF home(?a) home(?b)", STET_MEMORY="400M")
     with socket.create_server(("127.0.0.1", PORT + 1)):
         check(1, address=f"127.0.0.1:{PORT + 1}")
     check(1, address=f"{NOBODYS}:{PORT}")
     check(1, address=f"{NOBODYS}:0")
+    check_an_early_peer()
 finally:
     stop()
