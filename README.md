@@ -67,6 +67,9 @@ used an id is a mistake. The portal gives the line's number, changes nothing and
 It also exits with 2 if added rules or trust would make more stand than there's room for. A restart
 that only takes them away is never refused for a quota.
 
+A start that's refused, or that can't listen (exit code 1), changes nothing. Peers that connect while
+the file is being applied wait for that to finish.
+
 ## The protocol
 
 A request is one line. Its reply ends with a line that begins `OK` or `ERR`. A *word* is 1 to 64
@@ -130,6 +133,15 @@ by a longer chain. A restart takes about 15 seconds to distrust 780,000 facts, a
 again. `MINE` reads through the agency's ids until its page is full, which takes about 3 seconds for
 a million.
 
+A write or a restart has no time limit, though a shutdown only waits ten seconds for a write. The
+store's own upkeep can make a long write start again, which is logged, and only delays its reply.
+
+A rule may give a conclusion very many lines, such as one for each firm that supplies an area, and
+only one of them has to be found. So 100,000 discounts take about 5 seconds, even with 2,000 firms.
+When a firm is retracted, its discounts are spread over the others. Retracting 299 of 300 firms from
+under 50,000 discounts takes about 40 seconds at most. Some rules still take minutes to match, as
+when the search pairs each of 350 areas with each of 130,000 customers. Splitting such a rule helps.
+
 A fifth of the memory is kept free so that any retraction fits. So is 1 to 20 KB for each premise of
 an assertion, depending on its length, and as much for each premise of the heaviest rule that could
 conclude a statement that stands. Rules with many premises and variables therefore let fewer
@@ -182,8 +194,7 @@ And for reads:
 
 **Where the proofs stop.**
 - They don't promise that a write is saved, even a retraction that no quota refuses. One that
-  panics or runs out of memory changes nothing. The store may also give up on a long write, with
-  `ERR down`, and do so again when it's sent again ([REVIEWS.md](REVIEWS.md)).
+  panics or runs out of memory changes nothing.
 - They begin at a request or a file that has been parsed, and end before the reply is written. That
   each one is handed to the proved code at all is only tested, and the quotas' sizes aren't proved.
 - They take the library's word for its tables, its saving and its check of a token.
@@ -209,6 +220,11 @@ And for reads:
 - That enough memory is kept free for a retraction. src/reserve.tests tries that on drawn rules,
   and test/full.py and test/readers.py on the built portal with its memory full. test/load.py runs
   it at size, and slow/million_ids.py uses up a million ids and forgets them.
+- That a long change isn't dropped. src/turns.tests tries that on a stand-in for the store, and
+  slow/long_changes.py on the built portal.
+- That a start that fails changes nothing (test/starts.py).
+- How much work it takes to derive conclusions and to retract spare support. src/work.tests counts
+  the steps, and slow/many_firms.py and slow/spare_firms.py time them at size.
 - That a restart can take trust away while the memory is full.
 - That a peer's reads take turns, and are stopped after a minute (slow/endless_read.py).
 
