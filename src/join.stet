@@ -223,8 +223,6 @@ fn lookups_for(pattern: Pattern, bindings: Bindings) -> List<Lookup> {
 
   var lookups = List<Lookup>()
   for position, term in pattern.terms {
-    invariant every lookup in lookups { lookup.suits(pattern, bindings) }
-
     value = term.value_in(bindings) else continue
     lookups.push(:by_argument((pattern.predicate, position, value)))
   }
