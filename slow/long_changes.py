@@ -12,13 +12,14 @@ from load import Peer, apply_from_many, start, stop, timed, while_tax_writes
 
 
 def check_a_long_retraction():
-    """Every link joins the two sides, so there's no ring of five, but it takes minutes to see that."""
+    """Each link joins the two sides, so there's no ring of five. That takes minutes to see."""
     rule = "r: ring(5) IF link(?a,?b) link(?b,?c) link(?c,?d) link(?d,?e) link(?e,?a)"
     shutil.rmtree("data", ignore_errors=True)
     start(rule)
     try:
         Peer().apply("ASSERT c 1 ring(5)")
-        pairs = [(f"{a}{i}", f"{b}{j}") for a, b in ["lr", "rl"] for i in range(29) for j in range(29)]
+        side = range(29)
+        pairs = [(f"{a}{i}", f"{b}{j}") for a, b in ["lr", "rl"] for i in side for j in side]
         apply_from_many("registry", [f"ASSERT {a}{b} 1 link({a},{b})" for a, b in pairs])
 
         timed("a long retraction", lambda: while_tax_writes("RETRACT c 1"))
@@ -30,7 +31,8 @@ def check_a_long_retraction():
 
 
 def check_a_long_restart():
-    rule = "r: discount(?home) IF lives_in(?home,?area) cold(?area) customer(?home,?firm) approved(?firm)"
+    premises = "lives_in(?home,?area) cold(?area) customer(?home,?firm) approved(?firm)"
+    rule = f"r: discount(?home) IF {premises}"
     shutil.rmtree("data", ignore_errors=True)
     start(rule)
     try:
@@ -44,7 +46,11 @@ def check_a_long_restart():
         stop()
         shutil.move("data", "filled")
 
-        loss = ["LOST discount(fake) 390702", "CAUSE 260702 RULES", "FACT discount(fake) energy fake 1"]
+        loss = [
+            "LOST discount(fake) 390702",
+            "CAUSE 260702 RULES",
+            "FACT discount(fake) energy fake 1",
+        ]
         for line, collected in [
             ("DISTRUST energy", loss + ["OK done 390702"]),
             ("SOURCE cold tax", ["OK done 390701"]),

@@ -1,5 +1,5 @@
 #!/usr/bin/env python3
-"""Derives 100,000 discounts that have 2,000 lines each. It takes minutes, so the gate doesn't run it.
+"""Derives 100,000 discounts with 2,000 lines each. It takes minutes, so the gate doesn't run it.
 
 Run it in an empty folder, with the built portal's path in PROGRAM and a free port in PORT.
 """

@@ -280,7 +280,7 @@ fn Newcomers.add_conclusions(
     @add_conclusions(state, name, applied, next, edit tried)
   }
 
-  // So they take only a small part of the memory that's kept free for what stands.
+  // This limit keeps `tried` to a small part of the memory that's kept free for what stands.
   tried.add(left, state.standing_weight / applied.premises.size / line.max_premise_weight(applied))
 }
 

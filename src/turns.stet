@@ -35,8 +35,7 @@ fn run<T: Owned, E: Copy>(attempt: fn() -> T fails E | error.Error) -> T {
   }
 }
 
-// It runs beside a change. If that isn't at the front in time, it returns, which cancels the
-// change.
+// It runs beside a change, and cancels it by returning if that isn't at the front in time.
 fn shut_the_door_or_leave() {
   _ = slots.run_when_free(front, () => 1, max_time_in_queue, () => {
     if tasks.sleep(quick_time) is :woke {

@@ -101,7 +101,7 @@ def apply_from_many(name, requests, expected="OK applied", peers=64):
 
 
 def while_tax_writes(request):
-    """Registry sends the request once, while tax keeps asserting. All of them have to be applied."""
+    """Registry sends the request once, while tax keeps asserting. Each has to be applied."""
     tax, count = Peer("tax"), 0
     with ThreadPoolExecutor(1) as pool:
         applied = pool.submit(Peer().apply, request)
