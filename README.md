@@ -139,7 +139,7 @@ store's own upkeep can make a long write start again, which is logged, and only 
 A rule may give a conclusion very many lines, such as one for each firm that supplies an area, and
 only one of them has to be found. So 100,000 discounts take about 5 seconds, even with 2,000 firms.
 When a firm is retracted, its discounts are spread over the others. Retracting 299 of 300 firms from
-under 50,000 discounts takes about 40 seconds at most. Some rules still take minutes to match, as
+under 50,000 discounts takes up to about 45 seconds. Some rules still take minutes to match, as
 when the search pairs each of 350 areas with each of 130,000 customers. Splitting such a rule helps.
 
 A fifth of the memory is kept free so that any retraction fits. So is 1 to 20 KB for each premise of
