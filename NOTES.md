@@ -7,7 +7,9 @@ None.
 1. A statement stands exactly while a chain of rules and assertions that count reaches original
    facts that count. Nothing ever stands by a disregarded assertion.
 2. Statements that only echo each other in a circle are withdrawn together.
-3. A delayed assertion never undoes its own later retraction, even once the id is forgotten.
+3. A delayed assertion never undoes its own later retraction, even once the id is forgotten. So a
+   forgotten id's messages are judged by its retraction's version, as if it were still listed. It
+   stays forgotten until an assertion or a retraction with a higher version uses it again.
 4. Nobody but the agency that made an assertion can correct or retract it.
 5. A peer that collects is told of each gain and loss once, in order, and of nothing that didn't
    happen.
@@ -21,16 +23,15 @@ None.
     including past explanations that name the id.
 12. A start that fails changes nothing that stands, and nothing that a peer collects.
 13. A valid write, or change of rules or trust, is never dropped for the time that it takes or
-    because others are writing. It's saved as one, with all that follows from it.
+    because others are writing. It's saved as one, with all that follows from it, and other writes
+    wait. One that has waited 90 seconds is sent again by the portal itself, so if it was being
+    saved at just that moment, it counts once but gets `OK repeated`. Only a shutdown cuts a write
+    short: after ten seconds it gets `ERR down`, and isn't saved.
 
 ## Other rules
 - Every peer may read every statement, even a peer that's distrusted.
-- The history is kept for good.
-- All agencies share the room, distrusted or not, and disregarded assertions take their part of it.
-  So one agency can use it up, and the others can then only retract and forget.
-- A write has no time limit, and other writes wait for it.
-- A write that's still behind another after 90 seconds is sent again by the portal itself. If it was
-  being saved at just that moment, it counts once, but its reply is `OK repeated`.
+- Removing a peer's token doesn't retract its assertions.
+- A connection is closed after five minutes of silence.
 - An assertion whose premises don't all stand is kept, and takes effect whenever they do.
 - The order of an assertion's premises doesn't matter, and nor do repeats. Letter case does.
 - Statements don't contradict each other. If two agencies put a household in different districts,
@@ -44,24 +45,13 @@ None.
 - A page ends after 1,000 events or lines, or once it has 256 KB. An event always comes with its
   whole explanation.
 - A cursor belongs with its predicates. A peer that adds a predicate collects that one from 0.
-- SUPPORT lists a rule's line once, however many ways the rule matches the same premises.
-- SUPPORT's pages are counted afresh each time, so a change between two may shift them.
-- A retracted id counts toward the agency's quota until the agency forgets it.
-- A forgotten id needs a higher version than its retraction had, or an assertion gets `OK stale`.
-  So the id and that version stay on disk for good.
-- A repeated or stale retraction of a forgotten id gets `OK repeated` or `OK stale`, and the id stays
-  forgotten. One with a higher version uses the id again.
+- SUPPORT lists a rule's line once, however many ways the rule matches the same premises. Its pages
+  are counted afresh each time, so a change between two may shift them.
+- All agencies share the room, distrusted or not, and disregarded assertions take their part of it.
+  So one agency can use it up, and the others can then only retract and forget.
+- A correction gets `ERR full` if it leaves more weight standing than both the quota and what stood
+  before. A refused correction leaves the old assertion in place, and that can still be retracted.
 - An agency that has forgotten all of its ids has still used one, so the rules file may name it
   without a token.
-- A correction that's refused with `ERR full` leaves the old assertion in place. It can still be
-  retracted.
-- A correction gets `ERR full` if it leaves more weight standing than both the quota and what stood
-  before.
-- A shutdown waits ten seconds for a write. One that takes longer isn't saved, and gets `ERR down`.
-- Removing a peer's token doesn't retract its assertions.
-- The portal doesn't start if its rules file has a mistake, or adds rules or trust and would make
-  more stand than there's room to retract. Only taking them away is never refused for a quota.
-- A peer that connects while a start is applying its rules waits, and is answered by the new ones.
 - A file adds trust if it drops a `SOURCE` or `DISTRUST` line, or adds to a `SOURCE` line an agency
   that isn't distrusted. That's so whether or not any kept assertion begins to count.
-- A connection is closed after five minutes of silence.
