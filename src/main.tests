@@ -1,6 +1,7 @@
 // These tests run the real main on a simulated network, disk and clock.
 import tasks
 import server/scenarios { power_loss, send_sigterm, set_disk_fault, start, wait, write_bytes }
+import ./portal { headlines }
 
 with scenarios
 
@@ -35,14 +36,21 @@ fn send(peer: Str, request: Str) -> Text {
   reply.bytes().utf8_lossy().trim_prefix(greeting).trim_end()
 }
 
-// Lists all of the gains and losses for a predicate.
-fn headlines(predicate: Str) -> Text {
-  reply = send("energy", "COLLECT 0 {predicate}")
-  expect reply.contains("OK done")
-  reply.lines()
-    .filter(line => line.cut(' ').0 is "GAINED" | "LOST")
-    .map(line => line.cut_last(' ').0)
-    .join(", ")
+// Opens a connection that stays open, under this name.
+fn sign_in(connection: Str, peer: Str) {
+  expect ask_on(connection, "AUTH {token_of(peer)}") == "OK {peer}"
+}
+
+// Sends a request on a connection that stays open. Returns what arrives before the next pause.
+fn ask_on(connection: Str, request: Str, timeout: Duration = 10s) -> Text {
+  reply = write_bytes(connection, "{request}\n", timeout).bytes().utf8_lossy()
+  expect reply.is_empty() or reply.ends_with("\n")
+  reply.trim_suffix("\n")
+}
+
+// Returns the headlines of what a peer collects, for one predicate or for all.
+fn events_after(cursor: Int, predicate: Str = "") -> Text {
+  headlines(send("energy", "COLLECT {cursor} {predicate}"))
 }
 
 test "nothing runs until a peer has signed in" {
@@ -55,8 +63,9 @@ test "nothing runs until a peer has signed in" {
 
 test "a line that isn't a command closes the connection, but a bad argument doesn't" {
   with_server(() => {
-    reply = write_bytes("tax", "AUTH {token_of("tax")}\nASSERT\nHELLO\nASSERT t1 1 a(x)\n", 10s)
-    expect reply.bytes() == "OK tax\nERR bad\nERR unknown\n" and reply.is_closed()
+    sign_in("tax", "tax")
+    reply = write_bytes("tax", "ASSERT\nHELLO\nASSERT t1 1 a(x)\n", 10s)
+    expect reply.bytes() == "ERR bad\nERR unknown\n" and reply.is_closed()
     expect send("tax", "A".repeat(20_000)) == "ERR long"
   })
 }
@@ -115,16 +124,11 @@ test "an agency's retraction doesn't touch another's assertion with the same id"
 
 test "each connection writes under its own name, and can't sign in again as another" {
   with_server(() => {
-    for peer in peers { _ = write_bytes(peer, "AUTH {token_of(peer)}\n", 10s) }
+    for peer in peers { sign_in(peer, peer) }
 
-    replies = simulate(only: [], () => {
-      tasks.map(
-        peers,
-        peer => write_bytes(peer, "ASSERT 1 1 by({peer})\n", 10s).bytes().utf8_lossy(),
-      )
-    })
-
-    expect replies.all(reply => reply == "OK applied\n")
+    replies =
+      simulate(only: [], () => tasks.map(peers, peer => ask_on(peer, "ASSERT 1 1 by({peer})")))
+    expect replies.all(reply => reply == "OK applied")
 
     again = write_bytes("tax", "AUTH {token_of("registry")}\nRETRACT 1 1\n", 10s)
     expect again.bytes() == "ERR unknown\n" and again.is_closed()
@@ -156,7 +160,8 @@ test "when an assertion races its retraction and an echo, nothing is left standi
     })
 
     expect send("energy", "WHY discount(h17)") == "OK unsupported"
-    expect headlines("discount") is "" | "GAINED discount(h17), LOST discount(h17)"
+    expect events_after(0, "discount") is "OK done 0"
+      | "GAINED discount(h17) 1, LOST discount(h17) 3, OK done 4"
   })
 }
 
@@ -169,7 +174,7 @@ test "when two agencies retract their lines at once, the conclusion is lost once
 
     replies = simulate(only: [], () => tasks.map(agencies, peer => send(peer, "RETRACT 1 1")))
     expect replies == ["OK applied", "OK applied"]
-    expect headlines("discount") == "GAINED discount(h17), LOST discount(h17)"
+    expect events_after(0, "discount") == "GAINED discount(h17) 1, LOST discount(h17) 3, OK done 4"
   })
 }
 
@@ -191,7 +196,8 @@ test "whatever fails, a correction happens whole or not at all, and a confirmed 
     expect send("registry", correction) == if was_saved { "OK repeated" } else { "OK applied" }
     power_loss()
     start([])
-    expect headlines("discount") == "GAINED discount(h17), LOST discount(h17), GAINED discount(h18)"
+    expect events_after(0, "discount")
+      == "GAINED discount(h17) 1, LOST discount(h17) 3, GAINED discount(h18) 5, OK done 6"
   })
 }
 
@@ -203,7 +209,7 @@ test "when forgetting races a delayed assertion and a new one, only the new one 
     expect replies[0] is "OK forgotten" | "ERR current"
     expect replies[1..] == ["OK stale", "OK applied"]
     expect send("tax", "MINE ALL") == "LIVE t1 3 a(y)\nOK done"
-    expect headlines("a") == "GAINED a(y)"
+    expect events_after(0) == "GAINED a(y) 1, OK done 1"
   })
 }
 
@@ -256,7 +262,7 @@ test "a shutdown waits for a write that has begun" {
     set_disk_fault(:slow(1s))
     (reply, _) = tasks.all(
       () => {
-        _ = write_bytes("tax", "AUTH {token_of("tax")}\n", 10s)
+        sign_in("tax", "tax")
         write_bytes("tax", "ASSERT t1 1 a(x)\n", 10s)
       },
       () => {
@@ -271,20 +277,20 @@ test "a shutdown waits for a write that has begun" {
 test "writes that wait minutes for each other and the disk are all saved" {
   set_time_limit(120s)
   with_server(() => {
-    for peer in peers { _ = write_bytes(peer, "AUTH {token_of(peer)}\n", 10s) }
+    for peer in peers { sign_in(peer, peer) }
 
     sync_time = each(20s, 45s, 150s)
     set_disk_fault(:slow(sync_time))
-    replies = tasks.map(peers, peer => write_bytes(peer, "ASSERT 1 1 by({peer})\n", 10m).bytes())
+    replies = tasks.map(peers, peer => ask_on(peer, "ASSERT 1 1 by({peer})", 10m))
     set_disk_fault(:ok)
 
     // The portal sends one again itself if it's still behind another after 90 s.
     expect replies.all(
-      reply => reply == "OK applied\n" or (sync_time > 20s and reply == "OK repeated\n")
+      reply => reply == "OK applied" or (sync_time > 20s and reply == "OK repeated")
     )
     power_loss()
     start([])
-    expect headlines("by").count("GAINED") == 3
+    expect events_after(0).count("GAINED by(") == 3 and events_after(3) == "OK done 3"
   })
 }
 
@@ -301,8 +307,8 @@ test "a peer that doesn't take its reply holds up its own reads, and nothing els
     for request in requests { expect send("registry", request) == "OK applied" }
 
     query = each("WHY s150({long})", "SUPPORT s0({long})", "COLLECT 0")
-    _ = write_bytes("slow", "AUTH {token_of("tax")}\n", 10s)
-    _ = write_bytes("next", "AUTH {token_of("tax")}\n", 10s)
+    sign_in("slow", "tax")
+    sign_in("next", "tax")
     _ = write_bytes("slow", "{query}\n", 0s)
     wait(1s)
     expect write_bytes("next", "WHY a(x)\n", 1s).bytes() == ""
@@ -316,7 +322,7 @@ test "a peer that doesn't take its reply holds up its own reads, and nothing els
 
 test "a reply isn't held back for the requests that were sent after it" {
   with_server(() => {
-    _ = write_bytes("tax", "AUTH {token_of("tax")}\n", 10s)
+    sign_in("tax", "tax")
     set_disk_fault(:slow(1s))
     batch = List.filled_by(30, i => "RETRACT t{i} 1\n").join("")
     expect write_bytes("tax", batch, 10s).bytes() == "OK applied\n"
@@ -374,11 +380,11 @@ test "whatever fails during a restart, a change of trust is told once, and loses
     send_sigterm()
     scenarios.write_file("rules.txt", "DISTRUST tax")
     simulate(() => start([]))
-    expect headlines("a") == "GAINED a(x), LOST a(x)"
+    expect events_after(0) == "GAINED a(x) 1, LOST a(x) 2, OK done 2"
 
     power_loss()
     restart_with("")
-    expect headlines("a") == "GAINED a(x), LOST a(x), GAINED a(x)"
+    expect events_after(0) == "GAINED a(x) 1, LOST a(x) 2, GAINED a(x) 3, OK done 3"
   })
 }
 
@@ -483,21 +489,14 @@ fn check_each_form_of_mine() {
   expect send("registry", "MINE") == "ERR bad" and send("registry", "MINE all") == "ERR bad"
 }
 
-// Returns the first line of each event after the cursor.
-fn events_after(cursor: Int) -> Text {
-  send("energy", "COLLECT {cursor}")
-    .lines()
-    .filter(line => line.cut(' ').0 is "GAINED" | "LOST")
-    .join(", ")
-}
-
 fn check_a_new_source() {
   expect send("tax", "RETRACT t1 2") == "OK applied"
-  expect events_after(3) == "LOST discount(h1,transit) 4, LOST low_income(h1) 5, LOST tariff(h1) 6"
+  expect events_after(3)
+    == "LOST discount(h1,transit) 4, LOST low_income(h1) 5, LOST tariff(h1) 6, OK done 6"
 
   restart_with(two_sources)
   expect events_after(6)
-    == "GAINED discount(h1,transit) 7, GAINED low_income(h1) 8, GAINED tariff(h1) 9"
+    == "GAINED discount(h1,transit) 7, GAINED low_income(h1) 8, GAINED tariff(h1) 9, OK done 9"
   expect send("tax", "COLLECT 6 discount") == "{seventh_event}\nOK done 9"
 }
 
@@ -531,7 +530,7 @@ fn check_a_disregarded_correction() {
   expect send("registry", "ASSERT r1 1 hardship(h2)") == "OK applied"
   expect send("registry", "WHY discount(h2,heating)").ends_with("\nOK stands")
   expect send("registry", "ASSERT r1 2 low_income(h2)") == "OK disregarded"
-  expect events_after(12) == "LOST discount(h2,heating) 13, LOST hardship(h2) 14"
+  expect events_after(12) == "LOST discount(h2,heating) 13, LOST hardship(h2) 14, OK done 14"
 }
 
 fn check_a_full_page() {
@@ -562,16 +561,12 @@ fn check_forgetting() {
 }
 
 fn check_what_cannot_be_forgotten() {
-  expect ask_on("one", "AUTH {token_of("energy")}") == "OK energy"
+  sign_in("one", "energy")
   for id in ["e1", "e10", "e2"] { expect ask_on("one", "FORGET {id}") == "ERR current" }
   for bad in ["FORGET", "FORGET e3 2", "FORGET a(x)"] { expect ask_on("one", bad) == "ERR bad" }
 
   expect ask_on("one", "WHY low_income(h1)").ends_with("\nOK stands")
   scenarios.close("one")
-}
-
-fn ask_on(connection: Str, request: Str) -> Text {
-  write_bytes(connection, "{request}\n", 10s).bytes().utf8_lossy().trim_end()
 }
 
 fn check_that_the_history_stays() {
@@ -602,7 +597,7 @@ fn check_forgetting_after_a_kill() {
 
 fn check_using_a_forgotten_id() {
   expect send("energy", "ASSERT e3 5 meter(h1)") == "OK applied"
-  expect events_after(14) == "GAINED meter(h1) 15, GAINED rebate(h1) 16"
+  expect events_after(14) == "GAINED meter(h1) 15, GAINED rebate(h1) 16, OK done 16"
   expect send("energy", "COLLECT 14").count("\nCAUSE 8 ASSERT energy e3 5\n") == 2
   expect send("energy", "MINE LIVE e10") == "LIVE e3 5 meter(h1)\nOK done"
 }

@@ -64,3 +64,8 @@ pub fn Portal.apply(edit self, peer: Word, requests: [Str]) {
 
 // Lists the statements that stand, in alphabetical order.
 pub fn Portal.standing(self) -> Text { @state.standing.all().keys().join(" ") }
+
+// Shortens a reply to COLLECT to the first line of each event, and the OK that ends it.
+pub fn headlines(reply: Str) -> Text {
+  reply.lines().filter(line => line.cut(' ').0 is "GAINED" | "LOST" | "OK").join(", ")
+}

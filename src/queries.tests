@@ -1,12 +1,4 @@
-import ./portal { Portal }
-
-// Returns the reply to a COLLECT without its causes and explanations.
-fn headlines(edit portal: Portal, request: Str) -> Text {
-  portal.send("peer", request)
-    .lines()
-    .filter(text => text.cut(' ').0 is "GAINED" | "LOST" | "OK")
-    .join(", ")
-}
+import ./portal { Portal, headlines }
 
 test "each gain and loss is explained as things were then" {
   var portal = Portal {}
@@ -55,7 +47,7 @@ test "a conclusion that holds before and after a correction is neither lost nor 
   var portal = Portal {}
   portal.configure("r: resident(?home) IF lives_in(?home,?district)")
   portal.apply("registry", ["ASSERT 1 1 lives_in(h,north)", "ASSERT 1 2 lives_in(h,east)"])
-  expect headlines(edit portal, "COLLECT 2")
+  expect headlines(portal.send("peer", "COLLECT 2"))
     == "LOST lives_in(h,north) 3, GAINED lives_in(h,east) 4, OK done 4"
 }
 
@@ -65,9 +57,11 @@ test "a page ends at either limit, and the next begins where it ended" {
     portal.apply("tax", ["ASSERT {id} 1 {fact}"])
   }
 
-  expect headlines(edit portal, "COLLECT 0 a c a") == "GAINED c(1) 1, GAINED a(1) 2, OK more 2"
-  expect headlines(edit portal, "COLLECT 2 a c") == "GAINED a(2) 4, GAINED c(2) 5, OK done 6"
-  expect headlines(edit portal, "COLLECT 2") == "GAINED b(1) 3, GAINED a(2) 4, OK more 4"
+  expect headlines(portal.send("peer", "COLLECT 0 a c a"))
+    == "GAINED c(1) 1, GAINED a(1) 2, OK more 2"
+  expect headlines(portal.send("peer", "COLLECT 2 a c"))
+    == "GAINED a(2) 4, GAINED c(2) 5, OK done 6"
+  expect headlines(portal.send("peer", "COLLECT 2")) == "GAINED b(1) 3, GAINED a(2) 4, OK more 4"
   expect portal.send("peer", "COLLECT 6") == "OK done 6"
   expect portal.send("peer", "COLLECT 7") == "ERR ahead"
 }
