@@ -7,17 +7,19 @@ with scenarios
 
 const peers = ["registry", "tax", "energy"]
 
+const one_rule = "heating: discount(?home) IF lives_in(?home,north)"
+
 fn token_of(peer: Str) -> Text { "the-test-token-of-{peer}" }
 
 fn tokens_for(names: [Str]) -> Text {
   "PEERS={names.map(peer => "{peer}:{token_of(peer)}").join(",")}"
 }
 
-fn with_server(scenario: fn()) {
+fn with_server(rules: Str = one_rule, scenario: fn()) {
   scenarios.run(
     main,
     settings: ["--listen", "127.0.0.1:8090", "--rules", "rules.txt", tokens_for(peers)],
-    files: [("rules.txt", "heating: discount(?home) IF lives_in(?home,north)")],
+    files: [("rules.txt", rules)],
     scenario,
   )
 }
@@ -34,6 +36,11 @@ fn send(peer: Str, request: Str) -> Text {
   )
   scenarios.close(connection)
   reply.bytes().utf8_lossy().trim_prefix(greeting).trim_end()
+}
+
+// Sends requests that all have to be applied.
+fn apply(peer: Str, requests: [Str]) {
+  for request in requests { expect send(peer, request) == "OK applied" }
 }
 
 // Opens a connection that stays open, under this name.
@@ -434,178 +441,230 @@ test "an agency's pages are its own, while others write under the same ids" {
   })
 }
 
-// Each part goes on from the one before.
-test "the owner's cases for sources, MINE and FORGET" {
-  set_time_limit(120s)
-  with_server(() => {
-    check_that_only_sources_count()
-    check_each_form_of_mine()
-    check_a_new_source()
-    check_distrust()
-    check_a_disregarded_correction()
-    check_a_full_page()
-    check_mistakes()
-    check_forgetting()
-    check_what_cannot_be_forgotten()
-    check_that_the_history_stays()
-    check_forgetting_after_a_kill()
-    check_using_a_forgotten_id()
-    check_a_page_after_forgetting()
+const one_source = "SOURCE low_income tax\nSOURCE discount"
+const two_sources = "SOURCE low_income tax energy\nSOURCE discount"
+
+test "only a predicate's sources count, and any other assertion of it is disregarded" {
+  with_server("{sample_rules}\n{one_source}", () => {
+    expect send("energy", "ASSERT e1 1 low_income(h1)") == "OK disregarded"
+    expect send("energy", "ASSERT e1 1 low_income(h1)") == "OK repeated"
+    expect send("energy", "ASSERT e2 1 discount(h1,heating) BECAUSE low_income(h1)")
+      == "OK disregarded"
+    expect send("energy", "COLLECT 0") == "OK done 0"
+
+    apply("tax", ["ASSERT t1 1 low_income(h1)"])
+    expect send("tax", "SUPPORT low_income(h1)")
+      == "INDEPENDENT FACT low_income(h1) tax t1 1\nOK done 1"
+    expect send("tax", "WHY discount(h1,transit)").ends_with("\nOK stands")
+    expect send("tax", "WHY discount(h1,heating)") == "OK unsupported"
   })
 }
 
-const two_sources = "SOURCE low_income tax energy\nSOURCE discount"
-
-fn check_that_only_sources_count() {
-  restart_with("SOURCE low_income tax\nSOURCE discount")
-  expect send("energy", "ASSERT e1 1 low_income(h1)") == "OK disregarded"
-  expect send("energy", "ASSERT e1 1 low_income(h1)") == "OK repeated"
-  expect send("energy", "ASSERT e2 1 discount(h1,heating) BECAUSE low_income(h1)")
-    == "OK disregarded"
-  expect send("energy", "COLLECT 0") == "OK done 0"
-
-  expect send("tax", "ASSERT t1 1 low_income(h1)") == "OK applied"
-  expect send("tax", "SUPPORT low_income(h1)")
-    == "INDEPENDENT FACT low_income(h1) tax t1 1\nOK done 1"
-  expect send("tax", "WHY discount(h1,transit)").ends_with("\nOK stands")
-  expect send("tax", "WHY discount(h1,heating)") == "OK unsupported"
+test "a correction that's disregarded still ends the assertion that it corrects" {
+  with_server("{sample_rules}\n{two_sources}", () => {
+    apply("registry", ["ASSERT r1 1 hardship(h2)"])
+    expect send("registry", "WHY discount(h2,heating)").ends_with("\nOK stands")
+    expect send("registry", "ASSERT r1 2 low_income(h2)") == "OK disregarded"
+    expect events_after(2) == "LOST discount(h2,heating) 3, LOST hardship(h2) 4, OK done 4"
+  })
 }
 
-fn check_each_form_of_mine() {
-  expect send("energy", "ASSERT e3 1 tariff(h1) BECAUSE low_income(h1)") == "OK applied"
-  expect send("energy", "ASSERT e10 1 rebate(h1) BECAUSE meter(h1) low_income(h1)") == "OK applied"
-  expect send("energy", "RETRACT e4 2") == "OK applied"
-  expect send("energy", "MINE ALL") == """
-    DISREGARDED e1 1 low_income(h1)
-    WAITING e10 1 rebate(h1) BECAUSE low_income(h1) meter(h1) MISSING meter(h1)
-    DISREGARDED e2 1 discount(h1,heating) BECAUSE low_income(h1)
-    LIVE e3 1 tariff(h1) BECAUSE low_income(h1)
-    RETRACTED e4 2
-    OK done
-    """
-  expect send("energy", "MINE DISREGARDED e1")
-    == "DISREGARDED e2 1 discount(h1,heating) BECAUSE low_income(h1)\nOK done"
-  expect send("registry", "MINE ALL") == "OK done"
-  expect send("registry", "MINE") == "ERR bad" and send("registry", "MINE all") == "ERR bad"
+test "a new source's kept assertions count from the restart that names it" {
+  with_server("{sample_rules}\n{one_source}", () => {
+    expect send("energy", "ASSERT e1 1 low_income(h1)") == "OK disregarded"
+    expect send("energy", "ASSERT e2 1 discount(h1,heating) BECAUSE low_income(h1)")
+      == "OK disregarded"
+    apply("energy", ["ASSERT e3 1 tariff(h1) BECAUSE low_income(h1)"])
+    apply("tax", ["ASSERT t1 1 low_income(h1)", "RETRACT t1 2"])
+    expect events_after(3)
+      == "LOST discount(h1,transit) 4, LOST low_income(h1) 5, LOST tariff(h1) 6, OK done 6"
+
+    restart_with(two_sources)
+    expect events_after(6)
+      == "GAINED discount(h1,transit) 7, GAINED low_income(h1) 8, GAINED tariff(h1) 9, OK done 9"
+    expect send("tax", "COLLECT 6 discount") == """
+      GAINED discount(h1,transit) 7
+      CAUSE 3 RULES
+      DERIVED discount(h1,transit) transit BECAUSE low_income(h1)
+      FACT low_income(h1) energy e1 1
+      OK done 9
+      """
+  })
 }
 
-fn check_a_new_source() {
-  expect send("tax", "RETRACT t1 2") == "OK applied"
-  expect events_after(3)
-    == "LOST discount(h1,transit) 4, LOST low_income(h1) 5, LOST tariff(h1) 6, OK done 6"
+test "distrust withdraws what has no other source, and leaves past explanations as they were" {
+  with_server("{sample_rules}\n{two_sources}", () => {
+    apply("energy", ["ASSERT e1 1 low_income(h1)", "ASSERT e3 1 tariff(h1) BECAUSE low_income(h1)"])
+    apply("tax", ["ASSERT t1 3 low_income(h1)"])
 
-  restart_with(two_sources)
-  expect events_after(6)
-    == "GAINED discount(h1,transit) 7, GAINED low_income(h1) 8, GAINED tariff(h1) 9, OK done 9"
-  expect send("tax", "COLLECT 6 discount") == "{seventh_event}\nOK done 9"
+    restart_with("{two_sources}\nDISTRUST energy")
+    expect send("tax", "COLLECT 3") == """
+      LOST tariff(h1) 4
+      CAUSE 3 RULES
+      ASSERTED tariff(h1) energy e3 1 BECAUSE low_income(h1)
+      FACT low_income(h1) energy e1 1
+      OK done 4
+      """
+    expect send("tax", "WHY low_income(h1)") == "FACT low_income(h1) tax t1 3\nOK stands"
+    expect send("tax", "COLLECT 0 discount") == """
+      GAINED discount(h1,transit) 1
+      CAUSE 1 ASSERT energy e1 1
+      DERIVED discount(h1,transit) transit BECAUSE low_income(h1)
+      FACT low_income(h1) energy e1 1
+      OK done 4
+      """
+  })
 }
 
-const seventh_event = """
-  GAINED discount(h1,transit) 7
-  CAUSE 4 RULES
-  DERIVED discount(h1,transit) transit BECAUSE low_income(h1)
-  FACT low_income(h1) energy e1 1
-  """
+test "what an agency retracts while it's distrusted stays retracted once it's trusted again" {
+  with_server("{sample_rules}\n{two_sources}", () => {
+    apply("tax", ["ASSERT t1 3 low_income(h1)"])
+    apply("energy", ["ASSERT e1 1 low_income(h1)", "ASSERT e3 1 tariff(h1) BECAUSE low_income(h1)"])
+    restart_with("{two_sources}\nDISTRUST energy")
+    apply("energy", ["RETRACT e3 2"])
 
-fn check_distrust() {
-  expect send("tax", "ASSERT t1 3 low_income(h1)") == "OK applied"
-  restart_with("{two_sources}\nDISTRUST energy")
-  expect send("tax", "COLLECT 9") == """
-    LOST tariff(h1) 10
-    CAUSE 5 RULES
-    ASSERTED tariff(h1) energy e3 1 BECAUSE low_income(h1)
-    FACT low_income(h1) energy e1 1
-    OK done 10
-    """
-  expect send("tax", "WHY low_income(h1)") == "FACT low_income(h1) tax t1 3\nOK stands"
-  expect send("tax", "COLLECT 6 discount") == "{seventh_event}\nOK done 10"
-
-  expect send("energy", "RETRACT e3 2") == "OK applied"
-  restart_with(two_sources)
-  expect send("energy", "ASSERT e3 1 tariff(h1) BECAUSE low_income(h1)") == "OK stale"
-  expect send("energy", "COLLECT 10") == "OK done 10"
+    restart_with(two_sources)
+    expect send("energy", "ASSERT e3 1 tariff(h1) BECAUSE low_income(h1)") == "OK stale"
+    expect events_after(3) == "LOST tariff(h1) 4, OK done 4"
+  })
 }
 
-fn check_a_disregarded_correction() {
-  expect send("registry", "ASSERT r1 1 hardship(h2)") == "OK applied"
-  expect send("registry", "WHY discount(h2,heating)").ends_with("\nOK stands")
-  expect send("registry", "ASSERT r1 2 low_income(h2)") == "OK disregarded"
-  expect events_after(12) == "LOST discount(h2,heating) 13, LOST hardship(h2) 14, OK done 14"
+test "a mistake about trust refuses the start, and changes nothing" {
+  with_server("{sample_rules}\n{two_sources}", () => {
+    apply("tax", ["ASSERT t1 1 low_income(h1)"])
+    for mistake in ["SOURCE cold enrgy", "SOURCE discount", "DISTRUST"] {
+      expect_mistake("{two_sources}\n{mistake}", 6)
+    }
+
+    // It's no mistake that a source has lost its token, and its assertions still count.
+    restart_with(two_sources, ["registry", "energy"])
+    expect send("energy", "WHY low_income(h1)").ends_with("\nOK stands")
+    expect send("energy", "COLLECT 2") == "OK done 2"
+  })
 }
 
-fn check_a_full_page() {
-  ids = List.filled_by(1_000, i => "p{i.zero_pad(3)}")
-  for id in ids { expect send("registry", "RETRACT {id} 1") == "OK applied" }
+// ## MINE
 
-  page = ids.map(id => "RETRACTED {id} 1\n").join("")
-  expect send("registry", "MINE RETRACTED") == "{page}OK done"
-  expect send("registry", "MINE ALL") == "{page}OK more p999"
-  expect send("registry", "MINE ALL p999") == "DISREGARDED r1 2 low_income(h2)\nOK done"
+// Gives energy an id in each state. Tax is the only source of low_income, so e1 is disregarded.
+fn with_an_id_in_each_state(scenario: fn()) {
+  with_server("{sample_rules}\n{one_source}", () => {
+    apply("tax", ["ASSERT t1 1 low_income(h1)"])
+    expect send("energy", "ASSERT e1 1 low_income(h1)") == "OK disregarded"
+    expect send("energy", "ASSERT e2 1 discount(h1,heating) BECAUSE low_income(h1)")
+      == "OK disregarded"
+    apply("energy", [
+      "ASSERT e3 1 tariff(h1) BECAUSE low_income(h1)",
+      "ASSERT e10 1 rebate(h1) BECAUSE meter(h1) low_income(h1)",
+      "RETRACT e4 2",
+    ])
+    scenario()
+  })
 }
 
-fn check_mistakes() {
-  for mistake in ["SOURCE cold enrgy", "SOURCE discount", "DISTRUST"] {
-    expect_mistake("{two_sources}\n{mistake}", 6)
-  }
-
-  restart_with(two_sources, ["registry", "energy"])
-  expect send("energy", "WHY low_income(h1)").ends_with("\nOK stands")
-  expect send("energy", "COLLECT 14") == "OK done 14"
+test "MINE shows an agency each of its ids in the form for its state, and shows no other's" {
+  with_an_id_in_each_state(() => {
+    expect send("energy", "MINE ALL") == """
+      DISREGARDED e1 1 low_income(h1)
+      WAITING e10 1 rebate(h1) BECAUSE low_income(h1) meter(h1) MISSING meter(h1)
+      DISREGARDED e2 1 discount(h1,heating) BECAUSE low_income(h1)
+      LIVE e3 1 tariff(h1) BECAUSE low_income(h1)
+      RETRACTED e4 2
+      OK done
+      """
+    expect send("energy", "MINE DISREGARDED e1")
+      == "DISREGARDED e2 1 discount(h1,heating) BECAUSE low_income(h1)\nOK done"
+    expect send("registry", "MINE ALL") == "OK done"
+    expect send("registry", "MINE") == "ERR bad" and send("registry", "MINE all") == "ERR bad"
+  })
 }
 
-fn check_forgetting() {
-  restart_with(two_sources)
-  for id in ["e4", "e4", "e99"] { expect send("energy", "FORGET {id}") == "OK forgotten" }
+test "a page of MINE has 1,000 ids, and a forgotten one takes no place in it" {
+  set_time_limit(120s)
+  with_server("{sample_rules}\n{two_sources}", () => {
+    ids = List.filled_by(1_000, i => "p{i.zero_pad(3)}")
+    for id in ids { apply("registry", ["RETRACT {id} 1"]) }
+    expect send("registry", "ASSERT r1 2 low_income(h2)") == "OK disregarded"
 
-  expect send("energy", "MINE RETRACTED") == "RETRACTED e3 2\nOK done"
+    retracted = ids.map(id => "RETRACTED {id} 1\n")
+    last = "DISREGARDED r1 2 low_income(h2)\n"
+    expect send("registry", "MINE RETRACTED") == "{retracted.join("")}OK done"
+    expect send("registry", "MINE ALL") == "{retracted.join("")}OK more p999"
+    expect send("registry", "MINE ALL p999") == "{last}OK done"
+
+    expect send("registry", "FORGET p000") == "OK forgotten"
+    for request in ["MINE ALL", "MINE ALL p000"] {
+      expect send("registry", request) == "{retracted[1..].join("")}{last}OK done"
+    }
+  })
 }
 
-fn check_what_cannot_be_forgotten() {
-  sign_in("one", "energy")
-  for id in ["e1", "e10", "e2"] { expect ask_on("one", "FORGET {id}") == "ERR current" }
-  for bad in ["FORGET", "FORGET e3 2", "FORGET a(x)"] { expect ask_on("one", bad) == "ERR bad" }
+// ## FORGET
 
-  expect ask_on("one", "WHY low_income(h1)").ends_with("\nOK stands")
-  scenarios.close("one")
+test "an agency can forget a retracted id or an unused one, but not another agency's" {
+  with_server(() => {
+    apply("energy", ["RETRACT e3 2", "RETRACT e4 2"])
+    for id in ["e4", "e4", "e99"] { expect send("energy", "FORGET {id}") == "OK forgotten" }
+
+    expect send("tax", "FORGET e3") == "OK forgotten"
+    expect send("energy", "MINE RETRACTED") == "RETRACTED e3 2\nOK done"
+  })
 }
 
-fn check_that_the_history_stays() {
-  expect send("tax", "FORGET e3") == "OK forgotten"
-  expect send("energy", "MINE RETRACTED") == "RETRACTED e3 2\nOK done"
-  expect send("energy", "FORGET e3") == "OK forgotten"
-  expect send("energy", "COLLECT 14") == "OK done 14"
-  expect send("energy", "COLLECT 9 tariff") == """
-    LOST tariff(h1) 10
-    CAUSE 5 RULES
-    ASSERTED tariff(h1) energy e3 1 BECAUSE low_income(h1)
-    FACT low_income(h1) energy e1 1
-    OK done 14
-    """
+test "an id that holds an assertion can't be forgotten, and the connection stays open" {
+  with_an_id_in_each_state(() => {
+    sign_in("one", "energy")
+    for id in ["e1", "e10", "e2", "e3"] { expect ask_on("one", "FORGET {id}") == "ERR current" }
+    for bad in ["FORGET", "FORGET e4 2", "FORGET a(x)"] { expect ask_on("one", bad) == "ERR bad" }
+
+    expect ask_on("one", "WHY tariff(h1)").ends_with("\nOK stands")
+  })
 }
 
-fn check_forgetting_after_a_kill() {
-  scenarios.kill()
-  restart_with(two_sources)
-  expect send("energy", "MINE RETRACTED") == "OK done"
-  expect send("energy", "MINE ALL") == """
-    LIVE e1 1 low_income(h1)
-    WAITING e10 1 rebate(h1) BECAUSE low_income(h1) meter(h1) MISSING meter(h1)
-    DISREGARDED e2 1 discount(h1,heating) BECAUSE low_income(h1)
-    OK done
-    """
+test "forgetting an id tells peers nothing, and past explanations still name it" {
+  with_server(() => {
+    apply("energy", ["ASSERT e1 1 low_income(h1)", "ASSERT e3 1 tariff(h1) BECAUSE low_income(h1)"])
+    restart_with("DISTRUST energy")
+    apply("energy", ["RETRACT e3 2"])
+
+    expect send("energy", "FORGET e3") == "OK forgotten"
+    expect send("energy", "COLLECT 4") == "OK done 4"
+    expect send("energy", "COLLECT 2 tariff") == """
+      LOST tariff(h1) 4
+      CAUSE 3 RULES
+      ASSERTED tariff(h1) energy e3 1 BECAUSE low_income(h1)
+      FACT low_income(h1) energy e1 1
+      OK done 4
+      """
+  })
 }
 
-fn check_using_a_forgotten_id() {
-  expect send("energy", "ASSERT e3 5 meter(h1)") == "OK applied"
-  expect events_after(14) == "GAINED meter(h1) 15, GAINED rebate(h1) 16, OK done 16"
-  expect send("energy", "COLLECT 14").count("\nCAUSE 8 ASSERT energy e3 5\n") == 2
-  expect send("energy", "MINE LIVE e10") == "LIVE e3 5 meter(h1)\nOK done"
+test "after a kill, forgotten ids stay forgotten, and the others are kept" {
+  with_an_id_in_each_state(() => {
+    apply("energy", ["RETRACT e3 2"])
+    for id in ["e3", "e4"] { expect send("energy", "FORGET {id}") == "OK forgotten" }
+
+    scenarios.kill()
+    restart_with(two_sources)
+    expect send("energy", "MINE RETRACTED") == "OK done"
+    expect send("energy", "MINE ALL") == """
+      LIVE e1 1 low_income(h1)
+      WAITING e10 1 rebate(h1) BECAUSE low_income(h1) meter(h1) MISSING meter(h1)
+      DISREGARDED e2 1 discount(h1,heating) BECAUSE low_income(h1)
+      OK done
+      """
+  })
 }
 
-fn check_a_page_after_forgetting() {
-  expect send("registry", "FORGET p000") == "OK forgotten"
-  retracted = List.filled_by(999, i => "RETRACTED p{(i + 1).zero_pad(3)} 1\n").join("")
-  for request in ["MINE ALL", "MINE ALL p000"] {
-    expect send("registry", request) == "{retracted}DISREGARDED r1 2 low_income(h2)\nOK done"
-  }
+test "a forgotten id can be used again, with a higher version" {
+  with_server(() => {
+    apply("energy", ["ASSERT e10 1 rebate(h1) BECAUSE meter(h1)", "RETRACT e3 2"])
+    expect send("energy", "FORGET e3") == "OK forgotten"
+    scenarios.kill()
+    start([])
+
+    apply("energy", ["ASSERT e3 5 meter(h1)"])
+    expect events_after(0) == "GAINED meter(h1) 1, GAINED rebate(h1) 2, OK done 2"
+    expect send("energy", "COLLECT 0").count("\nCAUSE 1 ASSERT energy e3 5\n") == 2
+    expect send("energy", "MINE LIVE e10") == "LIVE e3 5 meter(h1)\nOK done"
+  })
 }

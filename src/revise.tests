@@ -151,7 +151,6 @@ test "a distrusted agency with no room can forget an id, which then needs room a
   expect portal.send("tax", "ASSERT 1 1 a(x)") == "OK stale"
 }
 
-// This is the owner's last case. The others are in main.tests, where the quota can't be changed.
 test "forgetting frees a place in the quota, and using the id again takes one" {
   var portal = Portal {}
   portal.configure("SOURCE low_income tax energy")
