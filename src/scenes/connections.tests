@@ -1,7 +1,7 @@
 // Signing in, and how a connection carries requests and replies.
 import tasks
 import server/scenarios { set_disk_fault, wait, write_bytes }
-import ../main { ask_on, peers, send, sign_in, token_of, with_server }
+import ../main { apply, ask_on, peers, sample_rules, send, sign_in, token_of, with_server }
 
 with scenarios
 
@@ -44,6 +44,51 @@ test "a line that isn't a command closes the connection, but a bad argument does
     reply = write_bytes("tax", "ASSERT\nHELLO\nASSERT t1 1 a(x)\n", 10s)
     expect reply.bytes() == "ERR bad\nERR unknown\n" and reply.is_closed()
     expect send("tax", "A".repeat(20_000)) == "ERR long"
+  })
+}
+
+test "a line that isn't UTF-8 closes the connection, and the lines after it don't run" {
+  with_server(sample_rules, () => {
+    apply("tax", ["ASSERT t 1 a(x)"])
+    sign_in("tax", "tax")
+    reply = write_bytes("tax", concat(["WHY ", [0xff], "(x)\nRETRACT t 1\n"]), 10s)
+    expect reply.bytes() == "ERR unknown\n" and reply.is_closed()
+    expect send("tax", "MINE ALL") == "LIVE t 1 a(x)\nOK done"
+  })
+}
+
+test "a request may end with CR LF, and have spaces and tabs around its words" {
+  with_server(sample_rules, () => {
+    expect ask_on("tax", "AUTH {token_of("tax")}\r") == "OK tax"
+    expect ask_on("tax", "ASSERT t 1 a(x)\r") == "OK applied"
+    expect ask_on("tax", "  WHY\ta(x)  \r") == "FACT a(x) tax t 1\nOK stands"
+  })
+}
+
+test "a number may have leading zeros but no sign, and SUPPORT may skip past its last line" {
+  with_server(sample_rules, () => {
+    expect send("tax", "ASSERT z 0 a(x)") == "OK applied"
+    expect send("tax", "ASSERT z 00 a(x)") == "OK repeated"
+    expect send("tax", "ASSERT z +1 a(x)") == "ERR bad"
+    expect send("tax", "ASSERT z 007 a(x)") == "OK applied"
+    expect send("tax", "WHY a(x)") == "FACT a(x) tax z 7\nOK stands"
+    expect send("tax", "SUPPORT a(x) 5") == "OK done 1"
+  })
+}
+
+test "a connection is closed after five minutes of silence, counted from its last request" {
+  with_server(sample_rules, () => {
+    sign_in("silent", "tax")
+    sign_in("busy", "tax")
+    wait(285s)
+    expect ask_on("busy", "COLLECT 0") == "OK done 0"
+
+    early = write_bytes("silent", "", 13s)
+    expect early.bytes() == "" and not early.is_closed()
+    wait(17s)
+    late = write_bytes("silent", "", 100ms)
+    expect late.bytes() == "" and late.is_closed()
+    expect ask_on("busy", "COLLECT 0") == "OK done 0"
   })
 }
 

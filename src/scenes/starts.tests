@@ -1,6 +1,8 @@
-// Starts that are refused, or that fail.
+// Starts that change the rules, are refused or fail.
 import server/scenarios { send_sigterm, start }
-import ../main { apply, peers, restart_with, sample_rules, send, two_sources, with_server }
+import ../main {
+  apply, peers, restart_with, sample_rules, send, tokens_for, two_sources, with_server,
+}
 
 with scenarios
 
@@ -9,6 +11,47 @@ fn expect_mistake(lines: Str, line_number: Int, token_holders: [Str] = peers) {
   since = scenarios.checkpoint()
   restart_with(lines, token_holders)
   expect since.exit_codes() == [2] and since.was_logged("line {line_number}:")
+}
+
+test "a renamed rule causes no event, and later explanations have its new name" {
+  with_server("old: b(?v) IF a(?v)", () => {
+    apply("tax", ["ASSERT t 1 a(x)"])
+    scenarios.write_file("rules.txt", "new: b(?v) IF a(?v)")
+    start([])
+    expect send("tax", "COLLECT 2") == "OK done 2"
+
+    apply("tax", ["RETRACT t 1"])
+    expect send("tax", "COLLECT 0 b") == """
+      GAINED b(x) 2
+      CAUSE 1 ASSERT tax t 1
+      DERIVED b(x) old BECAUSE a(x)
+      FACT a(x) tax t 1
+      LOST b(x) 4
+      CAUSE 3 RETRACT tax t 1
+      DERIVED b(x) new BECAUSE a(x)
+      FACT a(x) tax t 1
+      OK done 4
+      """
+  })
+}
+
+test "a peer whose name isn't a word refuses the start" {
+  with_server(sample_rules, () => {
+    send_sigterm()
+    since = scenarios.checkpoint()
+    start([tokens_for(["tax/office", "energy"])])
+    expect since.exit_codes() == [2] and since.was_logged("PEERS")
+  })
+}
+
+test "a rules file that doesn't exist refuses the start" {
+  with_server(sample_rules, () => {
+    send_sigterm()
+    scenarios.remove_file("rules.txt")
+    since = scenarios.checkpoint()
+    start([])
+    expect since.exit_codes() == [2] and since.was_logged("--rules")
+  })
 }
 
 test "a mistake about trust refuses the start, and changes nothing" {

@@ -1,7 +1,8 @@
 // SOURCE and DISTRUST, and restarts that change them.
 import server/scenarios { power_loss, send_sigterm, start }
 import ../main {
-  apply, events_after, one_source, restart_with, sample_rules, send, two_sources, with_server,
+  apply, ask_on, events_after, one_source, restart_with, sample_rules, send, sign_in, two_sources,
+  with_server,
 }
 
 with scenarios
@@ -19,6 +20,15 @@ test "only a predicate's sources count, and any other assertion of it is disrega
       == "INDEPENDENT FACT low_income(h1) tax t1 1\nOK done 1"
     expect send("tax", "WHY discount(h1,transit)").ends_with("\nOK stands")
     expect send("tax", "WHY discount(h1,heating)") == "OK unsupported"
+  })
+}
+
+test "a disregarded assertion keeps its version from a different one" {
+  with_server("DISTRUST energy", () => {
+    sign_in("one", "energy")
+    expect ask_on("one", "ASSERT e 1 a(x)") == "OK disregarded"
+    expect ask_on("one", "ASSERT e 1 a(y)") == "ERR conflict"
+    expect ask_on("one", "MINE ALL") == "DISREGARDED e 1 a(x)\nOK done"
   })
 }
 
