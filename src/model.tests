@@ -71,7 +71,7 @@ fn Model.listed(self, agency: Str) -> List<Message> {
   })
 }
 
-// This and `receive` return the reply.
+// This, `receive` and `judge` return the reply.
 fn Model.forget(edit self, agency: Str, id: Int) -> Text {
   if @listed(agency).any(message => message.id == id and not message.says.is_empty()) {
     return "ERR current"
@@ -83,31 +83,31 @@ fn Model.forget(edit self, agency: Str, id: Int) -> Text {
 
 fn Model.receive(edit self, message: Message) -> Text {
   var next = copy self
-  verdict = next.judge(message)
-  if verdict is "applied" | "disregarded" {
+  reply = next.judge(message)
+  if reply is "OK applied" | "OK disregarded" {
     next.forgotten.swap_remove((message.agency, message.id))
   }
 
   if next.listed(message.agency).size > @max_ids { return "ERR full" }
   self = next
-  "OK {verdict}"
+  reply
 }
 
 // Forgetting doesn't come into this, since a delayed assertion never undoes its own retraction.
 fn Model.judge(edit self, message: Message) -> Text {
   known = @current().filter(other => other.agency == message.agency and other.id == message.id)
   @received.push(message)
-  accepted = if @disregards(message) { "disregarded" } else { "applied" }
+  accepted = if @disregards(message) { "OK disregarded" } else { "OK applied" }
   [earlier] = known[..] else return accepted
   if not @current().has(earlier) { return accepted }
   if earlier.version > message.version or earlier.says.is_empty() != message.says.is_empty() {
-    return "stale"
+    return "OK stale"
   }
 
   is_same = message.says.is_empty()
     or (earlier.says[0] == message.says[0]
       and Set.of(earlier.says[1..]) == Set.of(message.says[1..]))
-  if is_same { "repeated" } else { "conflicting" }
+  if is_same { "OK repeated" } else { "ERR conflict" }
 }
 
 fn Model.reasons(self) -> List<Reason> {

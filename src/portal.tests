@@ -14,26 +14,26 @@ pub data Portal {
   page: PageLimits = PageLimits {},
 }
 
-// Handles a request as talk.stet does. A refused request's draft is discarded.
+// Returns the reply that a peer would get from talk.stet. A refused request's draft is discarded.
 pub fn Portal.send(edit self, peer: Word, request: Str) -> Text {
   var draft = copy @state
-  reply = match protocol.parse(request) {
-    :query(query) => queries.answer(draft, peer, query, @page) catch e { return "ERR {e.name}" }
-    :submit(id, revision) => {
-      verdict = revise.submit(edit draft, (peer, id), revision, @quotas) catch e {
-        return "ERR {e.name}"
-      }
+  reply = @respond(edit draft, peer, request) catch reason { return protocol.refusal_reply(reason) }
+  @commit(draft)
+  reply
+}
 
-      protocol.confirmation(verdict, peer, revision, draft.trust)
+fn Portal.respond(self, edit draft: State, peer: Word, request: Str) -> Text {
+  match protocol.parse(request) {
+    :query(query) => queries.answer(draft, peer, query, @page)
+    :submit(id, revision) => {
+      verdict = revise.submit(edit draft, (peer, id), revision, @quotas)
+      protocol.write_reply(verdict, peer, revision, draft.trust)
     }
     :forget(id) => {
-      revise.forget(edit draft, (peer, id)) catch e { return "ERR {e.name}" }
+      revise.forget(edit draft, (peer, id))
       "OK forgotten"
     }
   }
-
-  @commit(draft)
-  reply
 }
 
 // Changes the rules and who is trusted, as a restart with this file does.

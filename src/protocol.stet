@@ -1,4 +1,5 @@
-// Parses a line into a request, and words the reply to a write. README.md lists the commands.
+// Parses a line into a request, and words refusals and the reply to a write. README.md lists the
+// commands.
 import ./assertion { Assertion, Revision, Status, Verdict }
 import ./history { EventNumber }
 import ./refusal { Refusal }
@@ -82,7 +83,10 @@ fn parse_statement(word: Str) -> Statement { Statement.of(word) else fail Refusa
 
 fn parse_number(word: Str) -> Int { word.parse_digits(10) else fail Refusal.bad }
 
-pub fn confirmation(verdict: Verdict, agency: Word, revision: Revision, trust: Trust) -> Text {
+pub fn refusal_reply(reason: Refusal) -> Text { "ERR {reason.name}" }
+
+pub fn write_reply(verdict: Verdict, agency: Word, revision: Revision, trust: Trust) -> Text {
+  if verdict is :conflicting { return refusal_reply(:conflict) }
   is_disregarded = revision.assertion is some(made) and not trust.counts(agency, made.statement)
   if verdict is :applied and is_disregarded { "OK disregarded" } else { "OK {verdict.name}" }
 }

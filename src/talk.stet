@@ -59,7 +59,7 @@ pub fn handle_connection(
   connection.mark_idle()
   first_line = connection.read_line(protocol.max_line_size)
   peer = sign_in(connection.socket, first_line, tokens) catch refusal {
-    return connection.send("ERR {refusal.name}\n")
+    return connection.send("{protocol.refusal_reply(refusal)}\n")
   }
 
   connection.send("OK {peer}\n")
@@ -72,7 +72,7 @@ pub fn handle_connection(
       match e {
         // The peer may be speaking another protocol, so its later lines mustn't run as commands.
         Refusal(:unknown) => return connection.send("ERR unknown\n")
-        Refusal(reason) => connection.send("ERR {reason.name}\n")
+        Refusal(reason) => connection.send("{protocol.refusal_reply(reason)}\n")
         error.Error(failure) => {
           Log.line("the store failed: {failure}")
           connection.send("ERR down\n")
@@ -143,7 +143,7 @@ fn answer(peer: Word, query: Query) -> Text {
 
 fn submit(key: Key, revision: Revision, quotas: Quotas) -> Text {
   quotas_now = quotas.as_of_now()
-  (verdict, reply) = turns.change((state, tx) => {
+  turns.change((state, tx) => {
     // A full store mustn't keep a wrong conclusion standing.
     claim before revise.submit(draft, _, _, _) {
       if revision.assertion is none and draft.revisions.row(key)?.assertion is not none {
@@ -156,11 +156,8 @@ fn submit(key: Key, revision: Revision, quotas: Quotas) -> Text {
     }
 
     verdict = revise.submit(edit state, key, revision, quotas_now)
-    (verdict, protocol.confirmation(verdict, key.0, revision, state.trust))
+    protocol.write_reply(verdict, key.0, revision, state.trust)
   })
-
-  if verdict is :conflicting { fail Refusal.conflict }
-  reply
 }
 
 fn forget(key: Key) {
