@@ -108,34 +108,25 @@ fn steps_to_retract(edit portal: Portal, ids: [Text]) -> Int {
   })
 }
 
-test "retracting all firms but the last doesn't move every discount each time" {
-  set_time_limit(120s)
-  var portal = Portal {}
-  portal.configure(firms_rule)
-  apply_each(edit portal, 60, "ASSERT h# 1 lives_in(h#,north)")
-  apply_each(edit portal, 100, "ASSERT f# 1 supplies(f#,north)")
-  portal.apply("registry", ["ASSERT c 1 cold(north)"])
-
-  to_move_all = steps_to_retract(edit portal, ["f0000"])
-  others = List.filled_by(98, i => "f{(i + 1).zero_pad(4)}")
-  expect steps_to_retract(edit portal, others) < 20 * to_move_all
-
-  expect portal.send("tax", "COLLECT 221 discount") == "OK done 320"
-  expect portal.send("tax", "WHY discount(h0007)").contains("FACT supplies(f0099,north)")
-}
-
 const cold_rule = "r: discount(?home) IF lives_in(?home,?area) cold(?area)"
 
-// Each is a rules file, and one more request for each firm, by which any one firm is enough.
+const supplies = "ASSERT f# 1 supplies(f#,north)"
+const approved = "ASSERT a# 1 approved(f#)"
+const cold = "ASSERT c# 1 cold(north)"
+
+// Each is a rules file by which any one firm is enough. Its first request is then sent for all of
+// the firms, and then its second.
 const ways_to_need_a_firm = [
-  (firms_rule, "ASSERT c# 1 cold(north)"),
-  ("r: discount(?home) IF supplies(?firm,?any) lives_in(?home,north)", "ASSERT a# 1 approved(f#)"),
+  (firms_rule, cold, supplies),
+  (firms_rule, supplies, cold),
+  ("r: discount(?home) IF supplies(?firm,?any) lives_in(?home,north)", approved, supplies),
   (
     "r: discount(?home) IF lives_in(?home,?area) supplies(?firm,?area) approved(?firm)",
-    "ASSERT a# 1 approved(f#)",
+    approved,
+    supplies,
   ),
-  ("{cold_rule}\ns: cold(?area) IF supplies(?firm,?area)", "ASSERT a# 1 approved(f#)"),
-  (cold_rule, "ASSERT c# 1 cold(north) BECAUSE supplies(f#,north)"),
+  ("{cold_rule}\ns: cold(?area) IF supplies(?firm,?area)", approved, supplies),
+  (cold_rule, "{cold} BECAUSE supplies(f#,north)", supplies),
 ]
 
 type Order = rising | falling | shuffled | from_both_ends | from_the_middle
@@ -155,12 +146,12 @@ fn in_order(order: Order, count: Size) -> List<Int> {
 
 test "in any order, retracting 99 spare firms costs less than moving all discounts 20 times" {
   set_time_limit(120s)
-  (file, for_each_firm) = each(ways_to_need_a_firm)
+  (file, first, second) = each(ways_to_need_a_firm)
   var portal = Portal {}
   portal.configure(file)
   apply_each(edit portal, 60, "ASSERT h# 1 lives_in(h#,north)")
-  apply_each(edit portal, 100, for_each_firm)
-  apply_each(edit portal, 100, "ASSERT f# 1 supplies(f#,north)")
+  apply_each(edit portal, 100, first)
+  apply_each(edit portal, 100, second)
 
   // They all rest on the first firm to begin with.
   var trial = copy portal
@@ -168,11 +159,14 @@ test "in any order, retracting 99 spare firms costs less than moving all discoun
 
   var firms = in_order(each(Order.all), 100).map(i => "f{i.zero_pad(4)}")
   last = firms.pop() else panic("there are 100")
+  before = portal.state.history.last_event
   expect steps_to_retract(edit portal, firms) < 20 * to_move_all
 
   // No discount is lost until the last firm goes, and then each loss names just that one.
   expect portal.send("tax", "COLLECT 0 discount").count("LOST ") == 0
-  cursor = portal.state.history.last_event
+  cursor = before + firms.size
+  expect portal.send("tax", "COLLECT {before} discount") == "OK done {cursor}"
+  expect portal.send("tax", "WHY discount(h0007)").contains("FACT supplies({last},north)")
   portal.apply("registry", ["RETRACT {last} 1"])
   losses = portal.send("tax", "COLLECT {cursor} discount")
   expect losses.count("LOST ") == 60 and losses.count("FACT supplies(") == 60
