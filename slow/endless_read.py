@@ -7,10 +7,9 @@ import pathlib
 import sys
 
 sys.path.insert(0, str(pathlib.Path(__file__).resolve().parent.parent / "test"))
-from load import Peer, apply_from_many, start, stop
+from harness import Peer, apply_from_many, running
 
-start("r: c(1) IF a(?x) b(?y) d(?z) on(1)")
-try:
+with running("r: c(1) IF a(?x) b(?y) d(?z) on(1)"):
     facts = [f"ASSERT {name}{i} 1 {name}({i})" for name in "abd" for i in range(2_000)]
     apply_from_many("registry", facts)
     peer = Peer()
@@ -19,5 +18,3 @@ try:
     peer.socket.settimeout(90)
     assert peer.ask("SUPPORT c(1) 8000000000") == ["ERR slow"]
     assert peer.ask("WHY c(1)")[-1] == "OK stands"
-finally:
-    stop()

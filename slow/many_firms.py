@@ -4,11 +4,10 @@
 Run it in an empty folder, with the built portal's path in PROGRAM and a free port in PORT.
 """
 import pathlib
-import shutil
 import sys
 
 sys.path.insert(0, str(pathlib.Path(__file__).resolve().parent.parent / "test"))
-from load import Peer, apply_from_many, start, stop, timed, while_tax_writes
+from harness import Peer, apply_from_many, running, timed, while_tax_writes
 
 PREMISES = ["lives_in(?home,?area)", "cold(?area)", "supplies(?firm,?area)"]
 WHY_COLD = [
@@ -18,11 +17,9 @@ WHY_COLD = [
 ]
 
 
-def check(premises):
+def check_deriving(premises):
     rule = f"r: discount(?home) IF {' '.join(premises)}\n"
-    shutil.rmtree("data", ignore_errors=True)
-    start(rule)
-    try:
+    with running(rule) as portal:
         firms = [f"ASSERT f{i:04} 1 supplies(f{i:04},north)" for i in range(2_000)]
         homes = [f"ASSERT h{i:05} 1 lives_in(h{i:05},north)" for i in range(100_000)]
         apply_from_many("registry", firms + homes)
@@ -41,20 +38,15 @@ def check(premises):
         timed("derive them again", lambda: while_tax_writes("RETRACT c 1"), limit=30)
         assert peer.collect(202_002, "cold discount") == []
         assert peer.ask("WHY cold(north)") == WHY_COLD
-        stop()
-        start(rule)
+        portal.start(rule)
         assert Peer().ask("WHY cold(north)") == WHY_COLD
 
         for without in ["", f"{rule}DISTRUST registry"]:
-            stop()
-            start(without)
+            portal.start(without)
             assert Peer().ask("WHY discount(h99999)") == ["OK unsupported"]
-            stop()
-            timed("derive them at a restart", lambda: start(rule), limit=30)
+            timed("derive them at a restart", lambda: portal.start(rule), limit=30)
             assert Peer().ask("WHY discount(h99999)")[-1] == "OK stands"
-    finally:
-        stop()
 
 
-check(PREMISES)
-check(PREMISES[::-1])
+check_deriving(PREMISES)
+check_deriving(PREMISES[::-1])

@@ -7,7 +7,7 @@ import pathlib
 import sys
 
 sys.path.insert(0, str(pathlib.Path(__file__).resolve().parent.parent / "test"))
-from load import Peer, apply_from_many, start, stop, timed
+from harness import Peer, apply_from_many, running, timed
 
 ids = [f"{i:h>64}" for i in range(1_000_000)]
 
@@ -17,8 +17,7 @@ def send_for_each(request, some_ids, expected):
     timed(f"{len(requests)} of {request}", lambda: apply_from_many("registry", requests, expected))
 
 
-start("")
-try:
+with running() as portal:
     send_for_each("RETRACT {} 2", ids, "OK applied")
     peer = Peer()
     peer.apply("ASSERT new 1 a(1)", "ERR full")
@@ -27,10 +26,7 @@ try:
     peer.apply(f"ASSERT {ids[0]} 3 a(1)", "ERR full")
 
     send_for_each("FORGET {}", ids, "OK forgotten")
-    stop()
-    timed("restart", lambda: start(""))
+    timed("restart", portal.start)
     assert timed("list the rest", lambda: Peer().ask("MINE ALL")) == ["LIVE new 1 a(1)", "OK done"]
     send_for_each("ASSERT {} 2 a(2)", ids[::20], "OK stale")
     send_for_each("ASSERT {} 3 a(2)", ids[::20], "OK applied")
-finally:
-    stop()

@@ -5,11 +5,10 @@ Run it in an empty folder, with the built portal's path in PROGRAM and a free po
 """
 import pathlib
 import random
-import shutil
 import sys
 
 sys.path.insert(0, str(pathlib.Path(__file__).resolve().parent.parent / "test"))
-from load import Peer, apply_from_many, start, stop, timed
+from harness import Peer, apply_from_many, running, timed
 
 FIRMS = [f"f{i:04}" for i in range(300)]
 
@@ -18,10 +17,8 @@ def firms_in(lines):
     return {word for line in lines for word in line.split() if word.startswith("supplies(")}
 
 
-def check(name, order):
-    shutil.rmtree("data", ignore_errors=True)
-    start("r: discount(?home) IF lives_in(?home,?area) cold(?area) supplies(?firm,?area)")
-    try:
+def check_retracting(name, order):
+    with running("r: discount(?home) IF lives_in(?home,?area) cold(?area) supplies(?firm,?area)"):
         homes = [f"ASSERT h{i:05} 1 lives_in(h{i:05},north)" for i in range(50_000)]
         firms = [f"ASSERT {firm} 1 supplies({firm},north)" for firm in FIRMS]
         apply_from_many("registry", homes + firms)
@@ -40,10 +37,8 @@ def check(name, order):
             f"LOST {statement} {100_601 + i}" for i, statement in enumerate(lost)
         ]
         assert all(firms_in(event) == {f"supplies({last},north)"} for event in events)
-    finally:
-        stop()
 
 
-check("rising", FIRMS)
-check("falling", FIRMS[::-1])
-check("shuffled", random.Random(1).sample(FIRMS, len(FIRMS)))
+check_retracting("rising", FIRMS)
+check_retracting("falling", FIRMS[::-1])
+check_retracting("shuffled", random.Random(1).sample(FIRMS, len(FIRMS)))

@@ -1,12 +1,9 @@
 #!/usr/bin/env python3
-"""Has the portal refuse to start in each way that it can, with each kind of change to its file.
-
-The test runner sets PROGRAM and PORT.
-"""
+"""Has the portal refuse to start in each way that it can, with each kind of change to its file."""
 import contextlib
 import socket
 
-from load import PORT, Peer, apply_from_many, launch, start, stop
+from harness import PORT, Peer, apply_from_many, launch, running
 
 USUAL = "transit: discount(?home) IF low_income(?home)\nSOURCE cold tax\n"
 CHANGED = [
@@ -25,12 +22,12 @@ def what_peers_see():
     return peer.ask("COLLECT 0") + peer.ask("WHY discount(h1)") + peer.ask("WHY cold(north)")
 
 
-def check(exit_code, extra_line="", **how):
+def check_refused(exit_code, extra_line="", **how):
     for rules in CHANGED:
         assert launch(rules + extra_line, **how).wait(timeout=60) == exit_code, (extra_line, how)
-        start(USUAL)
+        portal.start(USUAL)
         assert what_peers_see() == seen, f"{rules + extra_line!r} with {how} changed what peers see"
-        stop()
+        portal.kill()
 
 
 def check_an_early_peer():
@@ -47,8 +44,7 @@ def check_an_early_peer():
         server.wait()
 
 
-try:
-    start(USUAL)
+with running(USUAL) as portal:
     apply_from_many("registry", [f"ASSERT h{i} 1 home(h{i})" for i in range(200)])
     apply_from_many("registry", [f"ASSERT f{i} 1 flat(f{i})" for i in range(50)])
     Peer("tax").apply("ASSERT t 1 low_income(h1)")
@@ -56,17 +52,15 @@ try:
     seen = what_peers_see()
     for rules in CHANGED:
         assert launch(rules, address=f"127.0.0.1:{PORT + 1}").wait(timeout=60) == 3
-    stop()
+    portal.kill()
 
-    check(2, "not a rule")
-    check(2, "DISTRUST stranger")
-    check(2, PEERS="")
-    check(2, BACKUP_MAX_LAG="soon")
-    check(2, "pairs: pair(?a,?b) IF home(?a) home(?b)", STET_MEMORY="400M")
+    check_refused(2, "not a rule")
+    check_refused(2, "DISTRUST stranger")
+    check_refused(2, PEERS="")
+    check_refused(2, BACKUP_MAX_LAG="soon")
+    check_refused(2, "pairs: pair(?a,?b) IF home(?a) home(?b)", STET_MEMORY="400M")
     with socket.create_server(("127.0.0.1", PORT + 1)):
-        check(1, address=f"127.0.0.1:{PORT + 1}")
-    check(1, address=f"{NOBODYS}:{PORT}")
-    check(1, address=f"{NOBODYS}:0")
+        check_refused(1, address=f"127.0.0.1:{PORT + 1}")
+    check_refused(1, address=f"{NOBODYS}:{PORT}")
+    check_refused(1, address=f"{NOBODYS}:0")
     check_an_early_peer()
-finally:
-    stop()
