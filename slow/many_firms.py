@@ -7,9 +7,9 @@ import pathlib
 import sys
 
 sys.path.insert(0, str(pathlib.Path(__file__).resolve().parent.parent / "test"))
-from harness import Peer, apply_from_many, running, timed, while_tax_writes
+from firms import PREMISES, fill_the_north, firms_rule, home_names
+from harness import Peer, running, timed, while_tax_writes
 
-PREMISES = ["lives_in(?home,?area)", "cold(?area)", "supplies(?firm,?area)"]
 WHY_COLD = [
     "ASSERTED cold(north) registry e 1 BECAUSE frost(north)",
     "FACT frost(north) registry d 1",
@@ -18,16 +18,14 @@ WHY_COLD = [
 
 
 def check_deriving(premises):
-    rule = f"r: discount(?home) IF {' '.join(premises)}\n"
+    rule = firms_rule(premises)
     with running(rule) as portal:
-        firms = [f"ASSERT f{i:04} 1 supplies(f{i:04},north)" for i in range(2_000)]
-        homes = [f"ASSERT h{i:05} 1 lives_in(h{i:05},north)" for i in range(100_000)]
-        apply_from_many("registry", firms + homes)
+        fill_the_north(homes=100_000, firms=2_000)
 
         peer = Peer()
         timed("derive them", lambda: peer.apply("ASSERT c 1 cold(north)"), limit=30)
         events = peer.collect(102_000)
-        gained = ["cold(north)"] + [f"discount(h{i:05})" for i in range(100_000)]
+        gained = ["cold(north)"] + [f"discount({home})" for home in home_names(100_000)]
         assert [event[:2] for event in events] == [
             [f"GAINED {statement} {102_001 + i}", "CAUSE 102001 ASSERT registry c 1"]
             for i, statement in enumerate(gained)

@@ -8,9 +8,10 @@ import random
 import sys
 
 sys.path.insert(0, str(pathlib.Path(__file__).resolve().parent.parent / "test"))
-from harness import Peer, apply_from_many, running, timed
+from firms import fill_the_north, firm_names, firms_rule, home_names
+from harness import Peer, running, timed
 
-FIRMS = [f"f{i:04}" for i in range(300)]
+FIRMS = firm_names(300)
 
 
 def firms_in(lines):
@@ -18,10 +19,8 @@ def firms_in(lines):
 
 
 def check_retracting(name, order):
-    with running("r: discount(?home) IF lives_in(?home,?area) cold(?area) supplies(?firm,?area)"):
-        homes = [f"ASSERT h{i:05} 1 lives_in(h{i:05},north)" for i in range(50_000)]
-        firms = [f"ASSERT {firm} 1 supplies({firm},north)" for firm in FIRMS]
-        apply_from_many("registry", homes + firms)
+    with running(firms_rule()):
+        fill_the_north(homes=50_000, firms=len(FIRMS))
         peer = Peer()
         peer.apply("ASSERT c 1 cold(north)")
 
@@ -32,7 +31,7 @@ def check_retracting(name, order):
 
         timed("the last firm", lambda: peer.apply(f"RETRACT {last} 1"))
         events = peer.collect(100_600)
-        lost = [f"discount(h{i:05})" for i in range(50_000)] + [f"supplies({last},north)"]
+        lost = [f"discount({home})" for home in home_names(50_000)] + [f"supplies({last},north)"]
         assert [event[0] for event in events] == [
             f"LOST {statement} {100_601 + i}" for i, statement in enumerate(lost)
         ]

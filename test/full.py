@@ -2,6 +2,7 @@
 """Fills a portal's memory, and then retracts the facts that everything rests on."""
 import itertools
 
+from firms import fill_the_north, firms_rule
 from harness import Peer, apply_from_many, apply_until_full, running, timed
 
 
@@ -58,18 +59,16 @@ def check_spare_lines(name, arguments, count):
 
 def check_many_lines():
     """A rule gives each of 5,000 conclusions 300 lines, which all need one statement."""
-    with small_portal("r: discount(?home) IF lives_in(?home,?area) cold(?area) supplies(?firm,?area)"):
-        homes = [f"ASSERT h{i} 1 lives_in(h{i},north)" for i in range(5_000)]
-        firms = [f"ASSERT f{i} 1 supplies(f{i},north)" for i in range(300)]
-        apply_from_many("registry", homes + firms)
+    with small_portal(firms_rule()):
+        fill_the_north(homes=5_000, firms=300)
         peer = Peer()
         peer.apply("ASSERT weather 1 cold(north)")
-        peer.apply("ASSERT word 1 cold(north) BECAUSE discount(h0)")
+        peer.apply("ASSERT word 1 cold(north) BECAUSE discount(h00000)")
 
         support = peer.ask("SUPPORT cold(north)")
         assert [line.split()[0] for line in support] == ["INDEPENDENT", "ECHO", "OK"]
         timed("many lines, withdrawn", lambda: peer.apply("RETRACT weather 1"))
-        assert peer.ask("WHY discount(h0)") == ["OK unsupported"]
+        assert peer.ask("WHY discount(h00000)") == ["OK unsupported"]
 
 
 def check_spare_rule():
