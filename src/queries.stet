@@ -1,12 +1,12 @@
 // The requests that only read. Each returns its whole reply.
 import ./history { Cause, EventNumber, History }
 import ./line { Line }
-import ./live_lines { LiveLines }
 import ./meaning { is_grounded, is_live, is_right, would_stand_without }
 import ./mine
 import ./protocol { Query }
 import ./refusal { Refusal }
 import ./revise
+import ./search/live_lines { LiveLines }
 import ./state { State }
 import ./statement { Statement, Word }
 

@@ -8,10 +8,10 @@ import ./meaning { is_current, is_grounded, is_live, is_right, would_stand_witho
 import ./quota { Quotas }
 import ./refusal { Refusal }
 import ./rule { Rule }
+import ./search/tried { Tried }
 import ./state { State }
 import ./statement { Statement, Word }
 import ./support { Newcomers }
-import ./tried { Tried }
 import ./trust { Trust }
 
 pub fn submit(edit state: State, key: Key, revision: Revision, quotas: Quotas) -> Verdict {

@@ -1,13 +1,14 @@
 // Finds lines of support, and what depends on them. Nothing here edits.
-import ./join { Search }
 import ./line { Line }
-import ./live_lines { LiveLines }
 import ./meaning { is_current, is_live }
 import ./refusal { Refusal }
 import ./rule { Bindings, Rule, extends }
+import ./search/candidates
+import ./search/join { Search }
+import ./search/live_lines { LiveLines }
+import ./search/tried { Tried }
 import ./state { State }
 import ./statement { Statement, Word }
-import ./tried { Tried }
 
 // ## Gaining support
 
@@ -261,7 +262,7 @@ fn Newcomers.add_conclusions(
 
   if tried.has(left) { return }
   var rest = copy left
-  pattern = rest.premises.remove(join.first_to_match(state, left.premises))
+  pattern = rest.premises.remove(candidates.first_to_match(state, left.premises))
   spec matched = [pattern]
   var search = Search(state, [pattern], Map())
   while search.next_match() is some(found) {

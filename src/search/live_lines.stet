@@ -2,13 +2,13 @@
 import fnv
 import splitmix
 import server/store
-import ./assertion { Key, Revision }
+import ../assertion { Key, Revision }
+import ../line { Line }
+import ../meaning { is_live }
+import ../rule { Bindings, Rule }
+import ../state { Standing, State }
+import ../statement { Statement, Word }
 import ./join { Search, Start }
-import ./line { Line }
-import ./meaning { is_live }
-import ./rule { Bindings, Rule }
-import ./state { Standing, State }
-import ./statement { Statement, Word }
 
 // Its assertions come first, and then each rule's lines.
 pub type LiveLines {

@@ -1,6 +1,6 @@
 // Remembers rules whose conclusions have all been found, so that they needn't be matched again. It
 // may forget any of them.
-import ./rule { Rule }
+import ../rule { Rule }
 
 // They're grouped by how many premises they have. A search tries many short rules on its way
 // through one longer one, and those mustn't crowd the longer ones out.
