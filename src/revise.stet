@@ -8,10 +8,12 @@ import ./meaning { is_current, is_grounded, is_live, is_right, would_stand_witho
 import ./quota { Quotas }
 import ./refusal { Refusal }
 import ./rule { Rule }
+import ./search/consequences
+import ./search/newcomers { Newcomers }
 import ./search/tried { Tried }
 import ./state { State }
 import ./statement { Statement, Word }
-import ./support { Newcomers }
+import ./support
 import ./trust { Trust }
 
 pub fn submit(edit state: State, key: Key, revision: Revision, quotas: Quotas) -> Verdict {
@@ -197,13 +199,13 @@ pub fn configure(edit state: State, rules: Map<Word, Rule>, trust: Trust, quotas
   max_weight = if adds { quotas.max_weight_after(before) } else { none }
   var newcomers = Newcomers(room_left(state, max_weight))
   newcomers.add_supported(state, withdrawn)
-  if adds_trust { newcomers.add_assertions(state) }
+  if adds_trust { consequences.add_for_assertions(edit newcomers, state) }
   spec returning = newcomers
   for at, name in begun {
     invariant newcomers.grew_from(returning, state)
-    invariant every done in begun[..at] { newcomers.covers_rule(state, done) }
+    invariant every done in begun[..at] { consequences.covers_rule(newcomers, state, done) }
 
-    newcomers.add_rule(state, name)
+    consequences.add_for_rule(edit newcomers, state, name)
   }
 
   prove if is_right(before) { is_right_but_for(state, newcomers) }
@@ -408,7 +410,7 @@ fn admit(edit state: State, round: Newcomers, max_weight: Int?) -> Newcomers {
   var next = Newcomers(room_left(state, max_weight)), tried = Tried()
   for statement, _ in round.lines {
     invariant next.are_for(state) and (next.room is none) == (max_weight is none)
-    invariant next.covers_tried(state, tried)
+    invariant consequences.covers_tried(next, state, tried)
     invariant every other: Line {
       every premise in other.premises {
         if is_live(state, other) and round.lines.has(premise) and not _rest.has(premise) {
@@ -417,7 +419,7 @@ fn admit(edit state: State, round: Newcomers, max_weight: Int?) -> Newcomers {
       }
     }
 
-    next.add_consequences(state, statement, edit tried)
+    consequences.add_for_statement(edit next, state, statement, edit tried)
   }
 
   next

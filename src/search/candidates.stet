@@ -22,7 +22,7 @@ internal spec fn Lookup.suits(self, pattern: Pattern, bindings: Bindings) -> Boo
 }
 
 // Returns the position of the pattern that's best to match first.
-pub fn first_to_match(state: State, patterns: [Pattern]) -> Int {
+internal fn first_to_match(state: State, patterns: [Pattern]) -> Int {
   narrowest(state, patterns, Map()).0
 }
 
