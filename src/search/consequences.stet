@@ -216,8 +216,8 @@ fn add_conclusions(
     add_conclusions(edit newcomers, state, name, applied, next, edit tried)
   }
 
-  // This limit keeps `tried` to a small part of the memory that's kept free for what stands.
-  tried.add(left, state.standing_weight / applied.premises.size / line.max_premise_weight(applied))
+  // A remainder takes far less memory than it weighs, so this is a small part of what's kept free.
+  tried.add(left, whole: applied, max_weight: state.standing_weight)
 }
 
 // ## For the claims
