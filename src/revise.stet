@@ -10,6 +10,7 @@ import ./refusal { Refusal }
 import ./rule { Rule }
 import ./search/consequences
 import ./search/newcomers { Newcomers }
+import ./search/replacement
 import ./search/tried { Tried }
 import ./state { State }
 import ./statement { Statement, Word }
@@ -301,7 +302,7 @@ fn move_or_withdraw(edit state: State, statement: Statement) -> Set<Statement> {
     state.holds(other) == ((old state).holds(other) and not result.has(other))
   }
 
-  spare = support.lower_line(state, statement)
+  spare = replacement.lower_line(state, statement)
     else return withdraw_with_dependents(edit state, [statement])
   state.stand_by(spare)
   Set()

@@ -1,7 +1,5 @@
 // Finds what loses its support, and what depends on that. Nothing here edits.
 import ./line { Line }
-import ./meaning { is_live }
-import ./search/live_lines { LiveLines }
 import ./state { State }
 import ./statement { Statement, Word }
 
@@ -66,25 +64,4 @@ pub spec fn has_its_dependents(state: State, members: Set<Statement>, except: [S
       every premise in row.line.premises { not members.has(premise) or except.has(premise) }
     }
   }
-}
-
-// A rule may give a statement very many lines, and `lower_line` is only a shortcut.
-const max_lines_tried = 100
-
-// Looks for a live line whose premises are all lower down than the statement, and so can't
-// depend on it.
-pub fn lower_line(state: State, statement: Statement) -> Line? {
-  claim if result is some(found) {
-    found.statement == statement
-      and is_live(state, found)
-      and every premise in found.premises { state.is_lower(premise, than: statement) }
-  }
-
-  var live = LiveLines(state, statement)
-  for _ in 0..max_lines_tried {
-    found = try live.next()
-    if found.premises.all(premise => state.is_lower(premise, than: statement)) { return found }
-  }
-
-  none
 }

@@ -131,7 +131,7 @@ internal fn Candidates.split_at(take self, at: Str) -> (Candidates, Candidates) 
 
 // Returns one of them at random, and the same one for the same seed. A walk can't skip to its nth
 // row, so this draws a byte at a time, wherever the statements that are left differ.
-internal fn Candidates.draw(self, seed: Str) -> Statement? {
+internal fn Candidates.random_one(self, seed: Str) -> Statement? {
   proved require @is_exact(), @is_unread()
 
   var rng = random.new(fnv.hash_64(seed)), left = copy self, at: Size = 0

@@ -19,6 +19,7 @@ data Partial { patterns: List<Pattern>, bindings: Bindings }
 data Choice { pattern: Pattern, candidates: Candidates, rest: Partial }
 
 // Where a search begins among each pattern's candidates. It goes round them all from there.
+// Only replacement.stet asks for a drawn start, and it says why.
 pub type Start = first | drawn
 
 // A depth-first search, which goes on from `ready` if there is one, or else from its last choice.
@@ -155,6 +156,7 @@ fn Search.go_on_from(edit self, take partial: Partial) {
   @add_choice(Choice { pattern, candidates: found, rest })
 }
 
+// Adds the choice so that its candidates are tried from where the search starts.
 fn Search.add_choice(edit self, take choice: Choice) {
   proved require choice.candidates.are_in(@state), choice.candidates.is_unread()
   claim identical(@state, old @state)
@@ -166,9 +168,11 @@ fn Search.add_choice(edit self, take choice: Choice) {
 
   // Each conclusion gets its own draw, and a new one whenever a statement has been lost or gained.
   seed = "{choice.rest.bindings.values().join(" ")} {@state.history.last_event}"
-  drawn = choice.candidates.draw(seed) else return @choices.push(choice)
+  drawn = choice.candidates.random_one(seed) else return @choices.push(choice)
   Choice { pattern, candidates, rest } = take choice
   (earlier, later) = candidates.split_at(drawn)
+
+  // The choice that's pushed last is tried first.
   @choices.push(Choice { pattern, candidates: earlier, rest })
   @choices.push(Choice { pattern, candidates: later, rest })
 }

@@ -1,6 +1,5 @@
-// Finds the live lines for one statement, one at a time, since a rule may give it very many.
-import fnv
-import splitmix
+// The backward search, which finds the live lines for one statement. It gives them one at a time,
+// since a rule may give a statement very many.
 import server/store
 import ../assertion { Key, Revision }
 import ../line { Line }
@@ -81,14 +80,7 @@ pub fn LiveLines.next(edit self) -> Line? {
     }
   }
 
-  while @asserted.next() is some(row) {
-    invariant every line: Line {
-      if (old self).leads_to(line) { @leads_to(line) }
-    }
-
-    found = line.of_revision(row.key(), row.value(), @state.trust) else continue
-    if @state.all_stand(found.premises) { return found }
-  }
+  if @next_asserted() is some(found) { return found }
 
   loop {
     invariant every line: Line {
@@ -104,6 +96,32 @@ pub fn LiveLines.next(edit self) -> Line? {
   }
 }
 
+// Returns the next line that's an assertion, and never goes on to the rules.
+internal fn LiveLines.next_asserted(edit self) -> Line? {
+  claim identical(@state, old @state) and @statement == old @statement
+  claim if result is some(found) { found.statement == @statement and is_live(@state, found) }
+  claim every line: Line {
+    if (old self).leads_to(line) {
+      (result is some(found) and found.needs_no_more_than(line)) or @leads_to(line)
+    }
+  }
+
+  claim every key: Key {
+    if result is none { not @asserted.rows_left().has(key) }
+  }
+
+  while @asserted.next() is some(row) {
+    invariant every line: Line {
+      if (old self).leads_to(line) { @leads_to(line) }
+    }
+
+    found = line.of_revision(row.key(), row.value(), @state.trust) else continue
+    if @state.all_stand(found.premises) { return found }
+  }
+
+  none
+}
+
 // `next` gives a rule's line again for each way that the same premises match. This gives it once.
 pub fn LiveLines.next_distinct(edit self) -> Line? {
   loop {
@@ -112,29 +130,6 @@ pub fn LiveLines.next_distinct(edit self) -> Line? {
     if found.is_first_match(deriving.applied, deriving.matched) { return found }
   }
 }
-
-// Returns a live line for a statement that has lost its own. If all such statements took their
-// first, an agency that retracted its spare facts in order would move every one of them each time.
-pub fn draw(state: State, statement: Statement) -> Line? {
-  claim if result is some(found) { found.statement == statement and is_live(state, found) }
-  claim every line: Line {
-    if line.statement == statement and is_live(state, line) { result is not none }
-  }
-
-  var live = LiveLines(state, statement, :drawn)
-  var chosen = try live.next()
-  if chosen.premises.is_empty() { return chosen }
-
-  // A rule's line has been drawn already. An assertion draws lots with those that come after it.
-  while live.asserted.next() is some(row) {
-    found = line.of_revision(row.key(), row.value(), state.trust) else continue
-    if state.all_stand(found.premises) and lot_of(found) < lot_of(chosen) { chosen = found }
-  }
-
-  chosen
-}
-
-fn lot_of(found: Line) -> u64 { splitmix.mix(fnv.hash_64(found.written())) }
 
 // Returns none if the rule can't conclude this statement.
 fn begin_deriving(

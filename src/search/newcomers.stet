@@ -4,7 +4,7 @@ import ../meaning { is_current, is_live }
 import ../refusal { Refusal }
 import ../state { State }
 import ../statement { Statement }
-import ./live_lines
+import ./replacement
 
 // A live line for each of some statements that don't stand yet. A rule can multiply statements, so
 // the search for them fails as soon as they weigh more than there's room for. A room of none is
@@ -59,7 +59,7 @@ pub fn Newcomers.add_supported(edit self, state: State, statements: Set<Statemen
       }
     }
 
-    if live_lines.draw(state, statement) is some(found) { @add_if_live(state, found) }
+    if replacement.draw(state, statement) is some(found) { @add_if_live(state, found) }
   }
 }
 
