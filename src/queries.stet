@@ -1,11 +1,11 @@
 // The requests that only read. Each returns its whole reply.
+import ./echoes
 import ./history { Cause, EventNumber, History }
 import ./line { Line }
-import ./meaning { is_grounded, is_live, is_right, would_stand_without }
+import ./meaning { is_grounded, is_live }
 import ./mine
 import ./protocol { Query }
 import ./refusal { Refusal }
-import ./revise
 import ./search/live_lines { LiveLines }
 import ./state { State }
 import ./statement { Statement, Word }
@@ -59,33 +59,11 @@ fn list_support(state: State, statement: Statement, skip: Int, limits: PageLimit
   }
 
   var page = ""
-  for at, is_echo in are_echoes(state, statement, lines) {
+  for at, is_echo in echoes.are_echoes(state, statement, lines) {
     page.add("{if is_echo { "ECHO" } else { "INDEPENDENT" }} {lines[at].written()}\n")
   }
 
   "{page}OK {if has_more { "more" } else { "done" }} {passed}"
-}
-
-// A line is an echo if one of its premises stands only because the statement itself does.
-fn are_echoes(state: State, statement: Statement, lines: [Line]) -> List<Bool> {
-  claim succeeds and result.size == lines.size and every at, found in lines {
-    if is_right(state) and is_live(state, found) {
-      result[at]
-        == any premise in found.premises { not would_stand_without(state, premise, statement) }
-    }
-  }
-
-  var premises = Set<Statement>()
-  for at, found in lines {
-    invariant every done in lines[..at] {
-      every premise in done.premises { premises.has(premise) }
-    }
-
-    premises.extend(found.premises)
-  }
-
-  falling = revise.falling_with(state, statement, premises)
-  lines.map(found => found.premises.any(premise => falling.has(premise)))
 }
 
 fn collect(past: History, cursor: EventNumber, predicates: Set<Word>, limits: PageLimits) -> Text {

@@ -1,20 +1,17 @@
 // Applies what an agency says, or a change of rules, and all that follows from it. Each edits a
 // draft of the State, which is discarded if it fails.
-part proofs/revise
-
 import ./assertion { Key, Revision, Verdict }
+import ./gains { is_right_but_for, room_left }
 import ./line { Line }
-import ./meaning { is_current, is_grounded, is_live, is_right, would_stand_without }
+import ./losses
+import ./meaning { is_current, is_right }
 import ./quota { Quotas }
 import ./refusal { Refusal }
 import ./rule { Rule }
 import ./search/consequences
 import ./search/newcomers { Newcomers }
-import ./search/replacement
-import ./search/tried { Tried }
 import ./state { State }
 import ./statement { Statement, Word }
-import ./support
 import ./trust { Trust }
 
 pub fn submit(edit state: State, key: Key, revision: Revision, quotas: Quotas) -> Verdict {
@@ -84,7 +81,7 @@ pub fn submit(edit state: State, key: Key, revision: Revision, quotas: Quotas) -
   if known is some(earlier) and line.of_revision(key, earlier, state.trust) is some(ended) {
     // If the statement stands by another line, nothing depends on this one.
     if state.line_of(ended.statement) == ended {
-      withdrawn = move_or_withdraw(edit state, ended.statement)
+      withdrawn = losses.move_or_withdraw(edit state, ended.statement)
     }
   }
 
@@ -96,7 +93,7 @@ pub fn submit(edit state: State, key: Key, revision: Revision, quotas: Quotas) -
   }
 
   prove if is_right(before) { is_right_but_for(state, newcomers) }
-  derive(edit state, newcomers, max_weight)
+  gains.derive(edit state, newcomers, max_weight)
 
   // One assertion may have made very many conclusions stand.
   if asserts and not quotas.has_margin_for(state) { fail Refusal.full }
@@ -194,7 +191,7 @@ pub fn configure(edit state: State, rules: Map<Word, Rule>, trust: Trust, quotas
     }
   }
 
-  withdrawn = withdraw_with_dependents(edit state, support.undermined(state, ended))
+  withdrawn = losses.withdraw_with_dependents(edit state, losses.undermined(state, ended))
 
   adds = adds_support(before, rules, trust)
   max_weight = if adds { quotas.max_weight_after(before) } else { none }
@@ -210,7 +207,7 @@ pub fn configure(edit state: State, rules: Map<Word, Rule>, trust: Trust, quotas
   }
 
   prove if is_right(before) { is_right_but_for(state, newcomers) }
-  derive(edit state, newcomers, max_weight)
+  gains.derive(edit state, newcomers, max_weight)
   if adds and quotas.reserve(state) > quotas.reserve(before) and not quotas.has_margin_for(state) {
     fail Refusal.full
   }
@@ -227,208 +224,4 @@ pub fn adds_support(state: State, rules: Map<Word, Rule>, trust: Trust) -> Bool 
   claim result == not only_takes_away(state, rules, trust)
 
   trust.adds_to(state.trust) or rules.any((name, rule) => state.rulebook.get(name) != rule)
-}
-
-// Returns those of `others` that would be withdrawn if this statement had no lines at all.
-pub fn falling_with(state: State, statement: Statement, others: Set<Statement>) -> Set<Statement> {
-  claim succeeds and every other in result { others.has(other) }
-  claim succeeds and every other in others {
-    if is_right(state) and state.holds(other) {
-      result.has(other) == not would_stand_without(state, other, statement)
-    }
-  }
-
-  if not explains_any(state, statement, others) { return Set() }
-
-  draft = without(state, statement)
-  proof if is_right(state) { dry_run_is_exact(state, draft, statement) }
-  others.filter(other => not draft.stands(other))
-}
-
-// Returns whether the statement is in the explanation of one of the others.
-fn explains_any(state: State, statement: Statement, others: Set<Statement>) -> Bool {
-  claim if result { state.holds(statement) }
-  claim every other in others {
-    if not result and is_grounded(state) and state.holds(other) {
-      would_stand_without(state, other, statement)
-    }
-  }
-
-  if others.is_empty() { return false }
-  if not state.stands(statement) {
-    proof if is_grounded(state) { undoubted_would_stand(state, state, statement, [statement]) }
-    return false
-  }
-
-  dependents = support.with_dependents(state, [statement])
-  proof if is_grounded(state) {
-    undoubted_would_stand(state, state, statement, dependents.keys())
-  }
-
-  dependents.has_any(others)
-}
-
-// A dry run, which returns the state as it would be if this statement had no lines.
-fn without(state: State, statement: Statement) -> State {
-  proved require state.holds(statement)
-  claim succeeds and has_same_lines(result, state)
-  claim succeeds and if is_right(state) { is_right_without(result, statement) }
-
-  var draft = copy state
-  withdrawn = withdraw_with_dependents(edit draft, [statement])
-  var round = Newcomers(none)
-  round.add_supported(draft, withdrawn)
-  loop {
-    invariant round.are_for(draft) and has_same_lines(draft, state) and not draft.holds(statement)
-    invariant if is_right(state) {
-      is_grounded(draft) and covers_all_but(round, draft, statement)
-    }
-
-    round.leave_out(statement)
-    if round.lines.is_empty() { return draft }
-
-    round = admit(edit draft, round, none)
-  }
-}
-
-fn room_left(state: State, max_weight: Int?) -> Int? { (try max_weight) - state.standing_weight }
-
-// The statement has lost the line that it stood by. Returns what had to be withdrawn for that.
-fn move_or_withdraw(edit state: State, statement: Statement) -> Set<Statement> {
-  proved require state.holds(statement)
-  claim state.is_weighed_since(old state)
-  claim if is_grounded_but_for(old state, [statement]) { is_grounded(state) }
-  claim every other: Statement {
-    state.holds(other) == ((old state).holds(other) and not result.has(other))
-  }
-
-  spare = replacement.lower_line(state, statement)
-    else return withdraw_with_dependents(edit state, [statement])
-  state.stand_by(spare)
-  Set()
-}
-
-// Withdraws these statements and all that depend on them, and returns them all. The caller then
-// derives afresh those that have other support. They can't vouch for each other meanwhile, which
-// is how a circle falls. Nor is a line that needs one of them ever looked at, and a rule may have
-// far more of those than would fit in memory.
-fn withdraw_with_dependents(edit state: State, unsupported: [Statement]) -> Set<Statement> {
-  proved require every statement in unsupported { state.holds(statement) }
-  claim state.is_weighed_since(old state)
-  claim every statement in unsupported { result.has(statement) }
-  claim if is_grounded_but_for(old state, unsupported) { is_grounded(state) }
-  claim every other: Statement {
-    state.holds(other) == ((old state).holds(other) and not result.has(other))
-  }
-
-  spec was_grounded = is_grounded_but_for(state, unsupported)
-  doubted = support.with_dependents(state, unsupported)
-  for statement in doubted {
-    invariant every other: Statement {
-      state.holds(other)
-        == ((old state).holds(other) and (_rest.has(other) or not doubted.has(other)))
-    }
-
-    invariant if was_grounded { is_grounded_without(state, doubted) }
-
-    state.withdraw(statement)
-  }
-
-  doubted
-}
-
-// All that's wrong with what stands is that these statements' lines have ended.
-spec fn is_grounded_but_for(state: State, unsupported: [Statement]) -> Bool {
-  every statement: Statement {
-    if state.standing.row(statement) is some(row) {
-      (is_current(state, row.line) or unsupported.has(statement))
-        and meaning.rests_on_lower(state, statement)
-    }
-  }
-}
-
-// What's beyond doubt is grounded, and rests on nothing that's doubted.
-spec fn is_grounded_without(state: State, doubted: Set<Statement>) -> Bool {
-  every statement: Statement {
-    if state.standing.row(statement) is some(row) and not doubted.has(statement) {
-      is_current(state, row.line)
-        and meaning.rests_on_lower(state, statement)
-        and every premise in row.line.premises { not doubted.has(premise) }
-    }
-  }
-}
-
-// Makes the newcomers stand, and then whatever follows from them, a round at a time.
-fn derive(edit state: State, take first: Newcomers, max_weight: Int?) {
-  proved require first.are_for(state)
-  claim if succeeds and is_right_but_for(old state, first) { is_right(state) }
-  claim state.is_weighed_since(old state)
-  claim if max_weight is some(limit) { fails or state.standing_weight <= limit } else { succeeds }
-
-  spec was_right = is_right_but_for(state, first)
-  var round = first
-  while not round.lines.is_empty() {
-    // Once a round is empty, nothing is left that's wrong.
-    invariant if was_right { is_right_but_for(state, round) }
-
-    round = admit(edit state, round, max_weight)
-  }
-
-  // A statement may also have moved to a heavier line.
-  if max_weight is some(limit) and state.standing_weight > limit { fail Refusal.full }
-}
-
-// Makes one round of newcomers stand, and returns the next.
-fn admit(edit state: State, round: Newcomers, max_weight: Int?) -> Newcomers {
-  proved require round.are_for(state)
-  claim if succeeds { result.are_for(state) }
-  claim if succeeds and is_right_but_for(old state, round) { is_right_but_for(state, result) }
-
-  // The same goes for a dry run that leaves one statement out.
-  claim if is_grounded(old state) { is_grounded(state) }
-  claim every statement: Statement { state.holds(statement) == round.covers(old state, statement) }
-  claim every omitted: Statement {
-    if succeeds and covers_all_but(round, old state, omitted) {
-      covers_all_but(result, state, omitted)
-    }
-  }
-
-  claim state.is_weighed_since(old state)
-  claim if max_weight is none { succeeds }
-
-  for _, found in round.lines {
-    invariant every statement: Statement {
-      state.holds(statement)
-        == ((old state).holds(statement)
-          or (round.lines.has(statement) and not _rest.has(statement)))
-    }
-
-    invariant if is_grounded(old state) { is_grounded(state) }
-
-    state.stand_by(found)
-  }
-
-  var next = Newcomers(room_left(state, max_weight)), tried = Tried()
-  for statement, _ in round.lines {
-    invariant next.are_for(state) and (next.room is none) == (max_weight is none)
-    invariant consequences.covers_tried(next, state, tried)
-    invariant every other: Line {
-      every premise in other.premises {
-        if is_live(state, other) and round.lines.has(premise) and not _rest.has(premise) {
-          next.covers(state, other.statement)
-        }
-      }
-    }
-
-    consequences.add_for_statement(edit next, state, statement, edit tried)
-  }
-
-  next
-}
-
-// All that's wrong is that the newcomers don't stand yet.
-spec fn is_right_but_for(state: State, newcomers: Newcomers) -> Bool {
-  is_grounded(state) and every other: Line {
-    if is_live(state, other) { newcomers.covers(state, other.statement) }
-  }
 }

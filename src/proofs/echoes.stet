@@ -1,19 +1,10 @@
-part of revise
+part of echoes
 
 // Why `falling_with` is exact. Its draft has the same lines as the state, though less stands.
 spec fn has_same_lines(draft: State, state: State) -> Bool {
   identical(draft.revisions, state.revisions)
     and identical(draft.rulebook, state.rulebook)
     and identical(draft.trust, state.trust)
-}
-
-// All that follows directly from what stands is covered, apart from `omitted`.
-spec fn covers_all_but(newcomers: Newcomers, state: State, omitted: Statement) -> Bool {
-  every other: Line {
-    if is_live(state, other) and other.statement != omitted {
-      newcomers.covers(state, other.statement)
-    }
-  }
 }
 
 // The state would be right if there were no lines for `omitted`.
