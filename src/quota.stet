@@ -1,6 +1,8 @@
 // How much the portal may hold, so that there's always room to retract it.
 import runtime
+import ./assertion { Key, Revision }
 import ./state { State }
+import ./statement { Word }
 
 // This is about a million short statements, which take some 20 seconds to withdraw at once.
 const max_standing_weight = 3 << 30
@@ -35,7 +37,7 @@ pub fn Quotas.reserve(self, state: State) -> Int {
   @standing_weight + 2 * (state.premise_weight() + state.max_derived_premise_weight())
 }
 
-pub fn Quotas.has_reserve_for(self, state: State) -> Bool {
+fn Quotas.has_reserve_for(self, state: State) -> Bool {
   @reserve(state) <= (@spare_memory else return true)
 }
 
@@ -51,4 +53,29 @@ pub fn Quotas.has_margin_for(self, state: State) -> Bool {
 // weight is still allowed then.
 pub fn Quotas.max_weight_after(self, before: State) -> Int {
   max(@standing_weight, before.standing_weight)
+}
+
+// ## An assertion or a retraction
+// It's asked these three in turn: before it's worked out, meanwhile, and afterward. None of them
+// refuses the retraction of an id that's listed.
+
+// A new or forgotten id needs room of its own. An assertion also needs the margin to be there
+// already, even a correction that would free some of it.
+pub fn Quotas.has_room_to_begin(self, state: State, key: Key, revision: Revision) -> Bool {
+  (state.revisions.has(key) or @has_room_for_an_id(state, key.0))
+    and @has_room_to_keep(state, revision)
+}
+
+// Returns the most that may stand as it's worked out, or none if there's no limit.
+pub fn Quotas.max_weight_for(self, before: State, revision: Revision) -> Int? {
+  if revision.assertion is none { none } else { @max_weight_after(before) }
+}
+
+// One assertion may have made very many conclusions stand, and so used up the margin.
+pub fn Quotas.has_room_to_keep(self, state: State, revision: Revision) -> Bool {
+  revision.assertion is none or @has_margin_for(state)
+}
+
+fn Quotas.has_room_for_an_id(self, state: State, agency: Word) -> Bool {
+  state.revisions.count_under(agency) < @ids_per_agency and @has_reserve_for(state)
 }

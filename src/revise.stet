@@ -52,20 +52,33 @@ pub fn submit(edit state: State, key: Key, revision: Revision, quotas: Quotas) -
   claim state.is_weighed_since(old state)
   claim state.history.grew_from((old state).history)
 
-  known = state.revisions.get(key)
   verdict = assertion.judge(state.latest(key), revision)
   if verdict is not :applied { return verdict }
-
-  (agency, _) = key
-  if known is none and state.revisions.count_under(agency) >= quotas.ids_per_agency {
-    fail Refusal.full
-  }
-
-  asserts = revision.assertion is not none
-  if known is none and not quotas.has_reserve_for(state) { fail Refusal.full }
-  if asserts and not quotas.has_margin_for(state) { fail Refusal.full }
+  if not quotas.has_room_to_begin(state, key, revision) { fail Refusal.full }
 
   before = copy state
+  replace_revision(edit state, key, revision, quotas.max_weight_for(before, revision))
+  if not quotas.has_room_to_keep(state, revision) { fail Refusal.full }
+
+  state.record_since(before, match revision.assertion {
+    some(_) => :asserted(key, revision.version)
+    none => :retracted(key, revision.version)
+  })
+
+  verdict
+}
+
+// Puts the revision under its id, withdraws what the earlier one supported, and derives what
+// follows now.
+fn replace_revision(edit state: State, key: Key, revision: Revision, max_weight: Int?) {
+  claim state.revisions.differs_only_at((old state).revisions, key)
+  claim state.revisions.row(key) == revision
+  claim if succeeds and is_right(old state) { is_right(state) }
+  claim state.is_weighed_since(old state)
+  claim if max_weight is some(limit) { fails or state.standing_weight <= limit } else { succeeds }
+
+  spec before = state
+  known = state.revisions.get(key)
   state.put_revision(key, revision)
 
   // Only the lines under this id have changed.
@@ -85,7 +98,6 @@ pub fn submit(edit state: State, key: Key, revision: Revision, quotas: Quotas) -
     }
   }
 
-  max_weight = if asserts { quotas.max_weight_after(before) } else { none }
   var newcomers = Newcomers(room_left(state, max_weight))
   newcomers.add_supported(state, withdrawn)
   if line.of_revision(key, revision, state.trust) is some(begun) {
@@ -94,16 +106,6 @@ pub fn submit(edit state: State, key: Key, revision: Revision, quotas: Quotas) -
 
   prove if is_right(before) { is_right_but_for(state, newcomers) }
   gains.derive(edit state, newcomers, max_weight)
-
-  // One assertion may have made very many conclusions stand.
-  if asserts and not quotas.has_margin_for(state) { fail Refusal.full }
-
-  state.record_since(before, match revision.assertion {
-    some(_) => :asserted(key, revision.version)
-    none => :retracted(key, revision.version)
-  })
-
-  verdict
 }
 
 // Takes a retracted id out of the agency's list and its quota.

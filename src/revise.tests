@@ -97,6 +97,17 @@ test "with no spare memory, only a retraction of a known id is applied" {
   portal.apply("tax", ["RETRACT 1 1"])
 }
 
+test "while the margin is short, even a correction that would restore it is refused" {
+  var portal = Portal {}
+  portal.apply("tax", ["ASSERT 1 1 a(x) BECAUSE b(x)"])
+  just_enough = portal.quotas.reserve(portal.state) + portal.quotas.margin()
+  portal.quotas.spare_memory = just_enough - 1
+  expect portal.send("tax", "ASSERT 1 2 a(x)") == "ERR full"
+
+  portal.quotas.spare_memory = just_enough
+  portal.apply("tax", ["ASSERT 1 2 a(x)"])
+}
+
 test "the reserve has room for the lines that a retraction moves statements to" {
   var portal = Portal { quotas: room_for(3) }
   portal.apply("tax", ["ASSERT 1 1 a(x)", "ASSERT 2 1 b(x)", "ASSERT 3 1 c(x)"])
