@@ -14,9 +14,9 @@ import server/listener
 import server/saved_state
 import server/saved_state_disk
 import server/store
+import ./configuration
 import ./refusal { Refusal }
 import ./quota { Quotas }
-import ./revise
 import ./rule { InvalidRule, RulesFile }
 import ./state { State, database }
 import ./statement { Word }
@@ -68,8 +68,8 @@ fn check_agencies(file: RulesFile, tokens: config.Tokens) {
 fn apply_rules(file: RulesFile, quotas: Quotas) {
   turns.change((state, tx) => {
     // An agency that has filled the store mustn't stay trusted for that.
-    if not revise.adds_support(state, file.rules, file.trust) { tx.allow_when_full() }
-    revise.configure(edit state, file.rules, file.trust, quotas)
+    if not configuration.adds_support(state, file.rules, file.trust) { tx.allow_when_full() }
+    configuration.apply(edit state, file.rules, file.trust, quotas)
   }) catch Refusal(_) {
     fail config.exit_error(2, "--rules: these rules would make more stand than there's room for")
   }

@@ -1,5 +1,6 @@
 // A portal with no network or disk, for the other tests.
 import server/saved_state
+import ./configuration
 import ./protocol
 import ./queries { PageLimits }
 import ./quota { Quotas }
@@ -40,7 +41,7 @@ fn Portal.respond(self, edit draft: State, peer: Word, request: Str) -> Text {
 pub fn Portal.configure(edit self, text: Str) {
   file = rule.parse_file(text)
   var draft = copy @state
-  revise.configure(edit draft, file.rules, file.trust, @quotas)
+  configuration.apply(edit draft, file.rules, file.trust, @quotas)
   @commit(draft)
 }
 

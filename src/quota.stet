@@ -45,7 +45,7 @@ fn Quotas.has_reserve_for(self, state: State) -> Bool {
 // arrive before their assertions. It's a twentieth of the memory.
 pub fn Quotas.margin(self) -> Int { @standing_weight / 4 }
 
-pub fn Quotas.has_margin_for(self, state: State) -> Bool {
+fn Quotas.has_margin_for(self, state: State) -> Bool {
   @reserve(state) + @margin() <= (@spare_memory else return true)
 }
 
@@ -78,4 +78,11 @@ pub fn Quotas.has_room_to_keep(self, state: State, revision: Revision) -> Bool {
 
 fn Quotas.has_room_for_an_id(self, state: State, agency: Word) -> Bool {
   state.revisions.count_under(agency) < @ids_per_agency and @has_reserve_for(state)
+}
+
+// ## A start that adds rules or trust
+
+// The margin only has to be left if the change has made the reserve larger.
+pub fn Quotas.has_room_to_keep_rules(self, before: State, after: State) -> Bool {
+  @reserve(after) <= @reserve(before) or @has_margin_for(after)
 }

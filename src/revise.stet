@@ -1,5 +1,5 @@
-// Applies what an agency says, or a change of rules, and all that follows from it. Each edits a
-// draft of the State, which is discarded if it fails.
+// Applies what an agency says, and all that follows from it. Each write edits a draft of the State,
+// which is discarded if it fails.
 import ./assertion { Key, Revision, Verdict }
 import ./gains { is_right_but_for, room_left }
 import ./line { Line }
@@ -7,12 +7,9 @@ import ./losses
 import ./meaning { is_current, is_right }
 import ./quota { Quotas }
 import ./refusal { Refusal }
-import ./rule { Rule }
-import ./search/consequences
 import ./search/newcomers { Newcomers }
 import ./state { State }
-import ./statement { Statement, Word }
-import ./trust { Trust }
+import ./statement { Statement }
 
 pub fn submit(edit state: State, key: Key, revision: Revision, quotas: Quotas) -> Verdict {
   // No other assertion is touched, so nor is another agency's.
@@ -133,97 +130,4 @@ pub fn forget(edit state: State, key: Key) {
   known = state.revisions.get(key) else return
   if known.assertion is not none { fail Refusal.current }
   state.move_to_forgotten(key, known.version)
-}
-
-// Makes these the portal's rules, and says whose assertions count, as one change.
-pub fn configure(edit state: State, rules: Map<Word, Rule>, trust: Trust, quotas: Quotas) {
-  claim if succeeds {
-    every name: Word { state.rulebook.row(name) == rules.get(name) }
-  }
-
-  claim if succeeds { state.trust.value == trust }
-  claim identical(state.revisions, (old state).revisions)
-  claim identical(state.forgotten, (old state).forgotten)
-
-  // No quota refuses a change that only takes rules or trust away.
-  claim if only_takes_away(old state, rules, trust) { succeeds }
-
-  // Any other keeps what stands within its quota, or no further over.
-  claim if succeeds and not only_takes_away(old state, rules, trust) {
-    state.standing_weight <= max(quotas.standing_weight, (old state).standing_weight)
-  }
-
-  claim if succeeds and is_right(old state) { is_right(state) }
-  claim state.is_weighed_since(old state)
-  claim state.history.grew_from((old state).history)
-
-  saved = state.rulebook.all().to_map()
-  if saved == rules and state.trust.value == trust { return }
-
-  before = copy state
-  adds_trust = trust.adds_to(state.trust)
-  state.trust = Frozen.of(trust)
-  ended = saved.keys().filter(name => rules.get(name) != saved.get(name))
-  begun = rules.keys().filter(name => rules.get(name) != saved.get(name))
-  for at, name in ended {
-    invariant every other: Word {
-      state.rulebook.row(other) == if ended[..at].has(other) { none } else { saved.get(other) }
-    }
-
-    state.rulebook.remove(name)
-  }
-
-  for at, name in begun {
-    invariant every other: Word {
-      state.rulebook.row(other) == rules.get(other) or begun[at..].has(other)
-    }
-
-    state.rulebook.put(name, rules[name])
-  }
-
-  prove every name: Word { state.rulebook.row(name) == rules.get(name) }
-  prove every other: Line {
-    is_current(state, other) == is_current(before, other) or match other.source {
-      :asserted(key, _) => if is_current(before, other) {
-        not state.trust.accepts(key.0, other.statement)
-      } else {
-        adds_trust
-      }
-      :derived(name) => if is_current(before, other) { ended.has(name) } else { begun.has(name) }
-    }
-  }
-
-  withdrawn = losses.withdraw_with_dependents(edit state, losses.undermined(state, ended))
-
-  adds = adds_support(before, rules, trust)
-  max_weight = if adds { quotas.max_weight_after(before) } else { none }
-  var newcomers = Newcomers(room_left(state, max_weight))
-  newcomers.add_supported(state, withdrawn)
-  if adds_trust { consequences.add_for_assertions(edit newcomers, state) }
-  spec returning = newcomers
-  for at, name in begun {
-    invariant newcomers.grew_from(returning, state)
-    invariant every done in begun[..at] { consequences.covers_rule(newcomers, state, done) }
-
-    consequences.add_for_rule(edit newcomers, state, name)
-  }
-
-  prove if is_right(before) { is_right_but_for(state, newcomers) }
-  gains.derive(edit state, newcomers, max_weight)
-  if adds and quotas.reserve(state) > quotas.reserve(before) and not quotas.has_margin_for(state) {
-    fail Refusal.full
-  }
-
-  state.record_since(before, :rules)
-}
-
-spec fn only_takes_away(state: State, rules: Map<Word, Rule>, trust: Trust) -> Bool {
-  trust.is_within(state.trust) and every name, rule in rules { state.rulebook.row(name) == rule }
-}
-
-// Returns false if the change would only take rules or trust away, which no quota may refuse.
-pub fn adds_support(state: State, rules: Map<Word, Rule>, trust: Trust) -> Bool {
-  claim result == not only_takes_away(state, rules, trust)
-
-  trust.adds_to(state.trust) or rules.any((name, rule) => state.rulebook.get(name) != rule)
 }
