@@ -115,7 +115,7 @@ pub fn History.explain(self, event: Event) -> List<Line> {
   })
 }
 
-// ## For the store's rules
+// ## For the store's checks
 // In each of these, `before` is a copy from the start of this change.
 
 // What `grew_from` says, reading only the rows that changed.

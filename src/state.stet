@@ -1,8 +1,9 @@
 // The saved data.
 import server/saved_state
 import server/store
-import ./assertion { Assertion, Key, Revision, Version }
-import ./history { Cause, Difference, Event, History }
+import ./assertion { Key, Revision, Version }
+import ./checks
+import ./history { Cause, Difference, History }
 import ./line { Line }
 import ./meaning
 import ./rule { Rule }
@@ -109,81 +110,36 @@ pub const database = saved_state.Database<State>.new()
 pub fn State.new() -> State { State {} }
 
 pub State is saved_state.Stored {
-  // This runs after every change, and nothing is saved if a rule is broken.
+  // This runs after every change, and nothing is saved if a rule is broken. Those that have a
+  // `proved require` are proved as well.
   fn rules(before: State, after: State, edit tx: saved_state.Tx) {
-    retractions_hold = after.revisions.all_changes(before.revisions, (key, _, _) => {
-      earlier = before.latest(key) else return true
-      later = after.latest(key) else return false
-      later.version > earlier.version
-        or (later.version == earlier.version and later.assertion is none)
-    })
-
+    retractions_hold = checks.retractions_hold(before, after)
     kept_retractions = tx.keeps_rule("only a higher version undoes a retraction", retractions_hold)
     proved require kept_retractions
 
-    were_retracted = after.forgotten.all_changes(before.forgotten, (key, _, now) => {
-      now is some(version) and before.revisions.get(key) == Revision { version, assertion: none }
-    })
-
+    were_retracted = checks.only_retractions_are_forgotten(before, after)
     kept_versions =
       tx.keeps_rule("only a retracted id is forgotten, and its version is kept", were_retracted)
     proved require kept_versions
 
-    is_grounded = after.standing.all_changes(before.standing, (statement, _, _) => {
-      after.rests_on_lower(statement)
-        and after.standing
-          .all_with_key(it => it.premise, statement)
-          .keys()
-          .all(dependent => after.rests_on_lower(dependent))
-    })
+    stay_lower = checks.premises_stay_lower(before, after)
+    tx.guard_rule("what stands rests only on what stands, and not in a circle", stay_lower)
 
-    tx.guard_rule("what stands rests only on what stands, and not in a circle", is_grounded)
+    none_outdated = checks.no_line_is_outdated(before, after)
+    tx.guard_rule("what stands does so by an assertion or a rule as it reads now", none_outdated)
 
-    new_lines_are_current = after.standing.all_changes(
-      before.standing,
-      (statement, _, _) => after.has_current_source(statement),
-    )
-    ended_lines_are_gone = after.revisions.all_old_rows(before.revisions, was => {
-      ended = was.assertion else return true
-      after.has_current_source(ended.statement)
-    })
-
-    // No index leads from a rule or an agency to its lines, but the file only changes at startup.
-    kept_rules = after.rulebook.all_old_rows(before.rulebook, _ => false)
-    follows_file = (kept_rules and after.trust == before.trust)
-      or after.standing.all().all(row => after.has_current_source(row.key()))
-
-    is_current = new_lines_are_current and ended_lines_are_gone and follows_file
-    tx.guard_rule("what stands does so by an assertion or a rule as it reads now", is_current)
-
-    weight_adds_up = after.standing.total_change(before.standing, weight_of)
-      == i128(after.standing_weight) - i128(before.standing_weight)
-    kept_weight = tx.keeps_rule("the weight is the sum of what stands", weight_adds_up)
+    adds_up = checks.weight_adds_up(before, after)
+    kept_weight = tx.keeps_rule("the weight is the sum of what stands", adds_up)
     proved require kept_weight
 
     kept_history = tx.keeps_rule("the history only grows", after.history.only_grew(before.history))
     proved require kept_history
 
-    // Each new row of the history is true, and none is there twice. So if there are as many as
-    // there should be, none is missing.
-    var gains_and_losses = 0, new_lines = 0
-    _ = after.standing.all_changes(before.standing, (_, was, now) => {
-      if was is none or now is none { gains_and_losses += 1 }
-      if now is some(row) and was?.line != row.line { new_lines += 1 }
-      true
-    })
-
-    events_are_true = after.history.added_events(
-      before.history,
-      gains_and_losses,
-      event => happened(event, before, after),
-    )
+    due = checks.history_due(before, after)
+    events_are_true = checks.events_are_true(before, after, due.events)
     tx.guard_rule("a change's events are just the difference in what stands", events_are_true)
 
-    lines_are_true = after.history.added_lines(before.history, new_lines, (statement, added) => {
-      after.line_of(statement) == added and before.line_of(statement) != added
-    })
-
+    lines_are_true = checks.recorded_lines_are_true(before, after, due.lines)
     tx.guard_rule("the history has each line that a statement comes to stand by", lines_are_true)
 
     // Just what's supported stands. To check that would mean deriving everything a second time, so
@@ -194,45 +150,12 @@ pub State is saved_state.Stored {
   }
 }
 
-fn happened(event: Event, before: State, after: State) -> Bool {
-  is_cause_true = match event.cause {
-    :asserted(key, version) | :retracted(key, version) => after.revisions.get(key) is some(now)
-      and now.version == version
-      and (now.assertion is none) == (event.cause is :retracted(_, _))
-      and before.revisions.get(key) != now
-    :rules => after.trust != before.trust
-      or not after.rulebook.all_changes(before.rulebook, (_, _, _) => false)
-  }
-
-  is_cause_true
-    and before.stands(event.statement) == (event.kind is :lost)
-    and after.stands(event.statement) == (event.kind is :gained)
-}
-
-fn weight_of(row: Standing) -> Int { row.line.weight() }
+pub fn weight_of(row: Standing) -> Int { row.line.weight() }
 
 // The total has moved by just as much as the rows that it adds up.
 pub spec fn State.is_weighed_since(self, before: State) -> Bool {
   @standing.sum_change(before.standing, weight_of) is some(added)
     and added == @standing_weight - before.standing_weight
-}
-
-// Both of these are true of a statement that doesn't stand.
-fn State.rests_on_lower(self, statement: Statement) -> Bool {
-  row = @standing.get(statement) else return true
-  row.line.premises.all(
-    premise => @standing.get(premise) is some(below) and below.depth < row.depth
-  )
-}
-
-fn State.has_current_source(self, statement: Statement) -> Bool {
-  found = @line_of(statement) else return true
-  match found.source {
-    :asserted(key, version) => @revisions.get(key)
-        == Revision { version, assertion: Assertion { statement, premises: found.premises } }
-      and @trust.counts(key.0, statement)
-    :derived(name) => @rulebook.get(name) is some(applied) and found.follows(applied)
-  }
 }
 
 // Returns the weight of the premises of all current assertions, whether or not they stand.

@@ -1,4 +1,5 @@
 // These tests break each of the store's rules on purpose, which no request does.
+import ./assertion { Assertion }
 import ./portal { Portal }
 
 const undoes_retraction = "only a higher version undoes a retraction"
