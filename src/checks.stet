@@ -5,8 +5,9 @@
 // the spec functions in meaning.stet, so that one slip can't change two of them.
 import ./assertion { Assertion, Revision }
 import ./history { Event }
-import ./state { State, weight_of }
+import ./state { State }
 import ./statement { Statement }
+import ./weight
 
 // ## Versions
 
@@ -78,7 +79,7 @@ fn stands_by_an_outdated_line(state: State, statement: Statement) -> Bool {
 }
 
 pub fn weight_adds_up(before: State, after: State) -> Bool {
-  after.standing.total_change(before.standing, weight_of)
+  after.standing.total_change(before.standing, weight.of_standing)
     == i128(after.standing_weight) - i128(before.standing_weight)
 }
 

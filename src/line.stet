@@ -1,7 +1,7 @@
 // A line of support is one reason for a statement to stand.
 import ./assertion { Key, Revision, Version }
 import ./rule { Bindings, Pattern, Rule }
-import ./statement { Premises, Statement, Word, is_short, max_statement_size }
+import ./statement { Premises, Statement, Word }
 import ./trust { Trust }
 
 pub type Source = asserted(key: Key, version: Version) | derived(rule: Word)
@@ -157,41 +157,6 @@ pub fn explain(statement: Statement, line_of: fn(Statement) -> Line?) -> List<Li
   }
 
   lines
-}
-
-// Estimates the bytes of working memory that it takes to withdraw a statement that stands by this
-// line, or to give it another. test/full.py tries the estimate.
-pub fn Line.weight(self) -> Int {
-  // These only show that a sum of weights can't overflow.
-  claim never panics
-  claim 2_500 <= result <= 3_000_000
-
-  proof is_short(@statement)
-
-  // The statement is repeated in a few rows, and in an index for each argument.
-  copies = 3 + (@statement.count(",") + 1)
-  2_500 + 6 * copies * @statement.size + premise_weight(@statement, @premises)
-}
-
-// Returns how much more a line with these premises weighs than an original fact.
-pub fn premise_weight(statement: Statement, premises: Premises) -> Size {
-  claim never panics
-  claim result <= 10_000 * premises.size
-
-  proof is_short(statement)
-  prove every premise in premises { premise.size <= max_statement_size }
-  premises.sum(premise => one_premise_weight(statement.size, premise.size))
-}
-
-// Returns the most that `premise_weight` can be for one of this rule's lines.
-pub fn max_premise_weight(applied: Rule) -> Int {
-  applied.premises.sum(
-    premise => one_premise_weight(applied.conclusion.max_size(), premise.max_size())
-  )
-}
-
-fn one_premise_weight(statement_size: Int, premise_size: Int) -> Int {
-  500 + 10 * premise_size + 6 * statement_size
 }
 
 // Returns the line as it's written in a reply.

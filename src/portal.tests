@@ -8,6 +8,7 @@ import ./revise
 import ./rule
 import ./state { State }
 import ./statement { Word }
+import ./weight
 
 pub data Portal {
   state: State = State.new(),
@@ -47,7 +48,7 @@ pub fn Portal.configure(edit self, text: Str) {
 
 fn Portal.commit(edit self, take draft: State) {
   expect broken_rule(@state, draft) is none
-  expect draft.standing_weight == draft.standing.all().values().sum(row => row.line.weight())
+  expect draft.standing_weight == draft.standing.all().values().sum(row => weight.of_line(row.line))
   @state = draft
 }
 

@@ -1,8 +1,10 @@
-// How much the portal may hold, so that there's always room to retract it.
+// How much the portal may hold, so that there's always room to retract it. weight.stet estimates
+// how much room that takes.
 import runtime
 import ./assertion { Key, Revision }
 import ./state { State }
 import ./statement { Word }
+import ./weight
 
 // This is about a million short statements, which take some 20 seconds to withdraw at once.
 const max_standing_weight = 3 << 30
@@ -30,19 +32,15 @@ pub fn Quotas.as_of_now(self) -> Quotas {
   Quotas { ..self, spare_memory: limit / 10 * 7 - used }
 }
 
-// Returns the bytes that have to stay free for any retraction to fit. One may move statements to
-// other assertions or rules, whose lines weigh far more. Saving a new line takes about twice its
-// weight.
-pub fn Quotas.reserve(self, state: State) -> Int {
-  @standing_weight + 2 * (state.premise_weight() + state.max_derived_premise_weight())
-}
+// Returns the bytes that have to stay free for any retraction to fit.
+pub fn Quotas.reserve(self, state: State) -> Int { @standing_weight + weight.of_moves(state) }
 
 fn Quotas.has_reserve_for(self, state: State) -> Bool {
   @reserve(state) <= (@spare_memory else return true)
 }
 
 // Assertions stop this far short of the reserve, which leaves room to note the retractions that
-// arrive before their assertions. It's a twentieth of the memory.
+// arrive before their assertions. What stands gets a fifth of the memory, so it's a twentieth.
 pub fn Quotas.margin(self) -> Int { @standing_weight / 4 }
 
 fn Quotas.has_margin_for(self, state: State) -> Bool {
@@ -56,8 +54,8 @@ pub fn Quotas.max_weight_after(self, before: State) -> Int {
 }
 
 // ## An assertion or a retraction
-// It's asked these three in turn: before it's worked out, meanwhile, and afterward. None of them
-// refuses the retraction of an id that's listed.
+// revise.submit asks these three in turn: before the write is worked out, meanwhile, and afterward.
+// None of them refuses the retraction of an id that's listed.
 
 // A new or forgotten id needs room of its own. An assertion also needs the margin to be there
 // already, even a correction that would free some of it.
@@ -66,7 +64,7 @@ pub fn Quotas.has_room_to_begin(self, state: State, key: Key, revision: Revision
     and @has_room_to_keep(state, revision)
 }
 
-// Returns the most that may stand as it's worked out, or none if there's no limit.
+// Returns the most that may stand meanwhile, or none if there's no limit.
 pub fn Quotas.max_weight_for(self, before: State, revision: Revision) -> Int? {
   if revision.assertion is none { none } else { @max_weight_after(before) }
 }

@@ -134,14 +134,6 @@ pub fn joined(earlier: Bindings, later: Bindings) -> Bindings {
   both
 }
 
-// Returns the size of the longest statement that the pattern matches.
-pub fn Pattern.max_size(self) -> Int {
-  @predicate.size + 1 + @terms.sum(term => match term {
-    :value(word) => word.size + 1
-    :variable(_) => statement.max_word_size + 1
-  })
-}
-
 // ## The rules file
 
 pub data RulesFile {

@@ -9,11 +9,12 @@ import ./meaning
 import ./rule { Rule }
 import ./statement { Statement, Word, arguments_of, predicate_of }
 import ./trust { Trust }
+import ./weight
 
 pub data RevisionIndexes {
   statement: store.Index<Statement>,
   premise: store.Index<Statement>,
-  premise_weight: store.Index<Int>,  // It only keeps a total, under the key 0.
+  premise_weight: store.Index<Int>,  // It only keeps their total, under the key 0.
 }
 
 pub RevisionIndexes is store.Indexes<Key, Revision> {
@@ -40,7 +41,7 @@ pub RevisionIndexes is store.Indexes<Key, Revision> {
       @premise.add(premise)
     }
 
-    @premise_weight.add_amount(0, line.premise_weight(asserted.statement, asserted.premises))
+    @premise_weight.add_amount(0, weight.of_premises(asserted.statement, asserted.premises))
   }
 }
 
@@ -93,8 +94,8 @@ pub type State {
   pub readonly standing: store.Table<Statement, Standing, store.InMemory, StandingIndexes> =
     store.Table(),
 
-  // The total weight of the lines in `standing`. A release that changes Line.weight has to add it
-  // up again.
+  // The total weight of the lines in `standing`. A release that changes weight.of_line has to add
+  // it up again.
   pub readonly standing_weight: Int = 0,
 
   // What `standing` was derived by. These two are saved so that a start can tell what changed.
@@ -150,27 +151,10 @@ pub State is saved_state.Stored {
   }
 }
 
-pub fn weight_of(row: Standing) -> Int { row.line.weight() }
-
 // The total has moved by just as much as the rows that it adds up.
 pub spec fn State.is_weighed_since(self, before: State) -> Bool {
-  @standing.sum_change(before.standing, weight_of) is some(added)
+  @standing.sum_change(before.standing, weight.of_standing) is some(added)
     and added == @standing_weight - before.standing_weight
-}
-
-// Returns the weight of the premises of all current assertions, whether or not they stand.
-pub fn State.premise_weight(self) -> Size { @revisions.sum_by(it => it.premise_weight, 0) }
-
-// Returns the most that the premises of derived lines could weigh, if each statement that stands
-// moved to the heaviest line that a rule could give it.
-pub fn State.max_derived_premise_weight(self) -> Int {
-  var heaviest = Map<Word, Int>()
-  for applied in @rulebook.all().values() {
-    edit weight = heaviest.get_or_insert(applied.conclusion.predicate, 0)
-    weight = max(weight, line.max_premise_weight(applied))
-  }
-
-  heaviest.map((predicate, weight) => weight * @standing.count_prefix("{predicate}(")).sum()
 }
 
 // What `stands` returns, for claims.
@@ -253,7 +237,7 @@ pub fn State.stand_by(edit self, line: Line) {
   row = Standing { line, depth }
   was = @standing.get(line.statement)
   if was == row { return }
-  @standing_weight += line.weight() - (was?.line.weight() else 0)
+  @standing_weight += weight.of_standing(row) - (was.map(weight.of_standing) else 0)
   @standing.put(line.statement, row)
 }
 
@@ -262,7 +246,7 @@ pub fn State.withdraw(edit self, statement: Statement) {
   claim @is_weighed_since(old self)
 
   was = @line_of(statement) else panic("only what stands is withdrawn")
-  @standing_weight -= was.weight()
+  @standing_weight -= weight.of_line(was)
   @standing.remove(statement)
 }
 

@@ -4,6 +4,7 @@ import ../meaning { is_current, is_live }
 import ../refusal { Refusal }
 import ../state { State }
 import ../statement { Statement }
+import ../weight
 import ./replacement
 
 // A live line for each of some statements that don't stand yet. A rule can multiply statements, so
@@ -69,8 +70,8 @@ pub fn Newcomers.leave_out(edit self, statement: Statement) { @lines.swap_remove
 internal fn Newcomers.add(edit self, found: Line) {
   if @lines.has(found.statement) { return }
   if @room is some(room) {
-    if found.weight() > room { fail Refusal.full }
-    @room = room - found.weight()
+    if weight.of_line(found) > room { fail Refusal.full }
+    @room = room - weight.of_line(found)
   }
 
   @lines[found.statement] = found

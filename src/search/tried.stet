@@ -1,7 +1,7 @@
 // Remembers rules whose conclusions have all been found, so that they needn't be matched again. It
 // may forget any of them.
-import ../line
 import ../rule { Rule }
+import ../weight
 
 // They're grouped by how many premises they have. A search tries many short rules on its way
 // through one longer one, and those mustn't crowd the longer ones out.
@@ -22,7 +22,7 @@ pub fn Tried.add(edit self, take finished: Rule, whole: Rule, max_weight: Int) {
 
   // A rule's remainders fill a group for each of its premises, and none weighs more than the rule.
   weight_per_group = max_weight / whole.premises.size
-  max_per_group = weight_per_group / line.max_premise_weight(whole)
+  max_per_group = weight_per_group / weight.max_of_premises(whole)
 
   edit group = @by_length.get_or_insert(finished.premises.size, Set())
   if group.size >= max_per_group { group = Set() }
