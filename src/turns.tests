@@ -2,6 +2,7 @@
 // the real one has been seen to. slow/long_changes.py tries the real one.
 import random
 import tasks
+import ./statement { Word }
 
 shared port Store = StandIn { join, leave, take_turn, end_turn }
 
@@ -118,3 +119,5 @@ test "a shutdown ends the wait behind a long change" {
     },
   )
 }
+
+test "no peer can be named as one of the locks is" { expect Word.of(each(door, front)) is none }
