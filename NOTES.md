@@ -24,9 +24,10 @@ None.
 12. A start that fails changes nothing that stands, and nothing that a peer collects.
 13. A valid write, or change of rules or trust, is never dropped for the time that it takes or
     because others are writing. It's saved as one, with all that follows from it, and other writes
-    wait. One that has waited 90 seconds is sent again by the portal itself, so if it was being
-    saved at just that moment, it counts once but gets `OK repeated`. Only a shutdown cuts a write
-    short: after ten seconds it gets `ERR down`, and isn't saved.
+    wait. The portal itself tries it again if the store's upkeep interrupts it, which is logged, or
+    if it has waited 90 seconds behind another. If it was being saved at just that moment, it counts
+    once but gets `OK repeated`. Only a shutdown cuts a write short: after ten seconds it gets
+    `ERR down`, and isn't saved.
 
 ## Other rules
 - Every peer may read every statement, even a peer that's distrusted.
@@ -47,8 +48,15 @@ None.
 - A cursor belongs with its predicates. A peer that adds a predicate collects that one from 0.
 - SUPPORT lists a rule's line once, however many ways the rule matches the same premises. Its pages
   are counted afresh each time, so a change between two may shift them.
-- All agencies share the room, distrusted or not, and disregarded assertions take their part of it.
-  So one agency can use it up, and the others can then only retract and forget.
+- A fifth of the memory is kept free so that any retraction fits. So is 1 to 20 KB for each premise
+  of an assertion, and as much for each premise of the heaviest rule that could conclude a statement
+  that stands. Assertions stop a twentieth of the memory (768 MB at most) short of that, to leave
+  room for the retractions that arrive before their assertions.
+- A peer's turn to read covers all of its connections, and lasts until it has taken the reply.
+  Nothing limits all peers' reads together, so very many long replies could take the memory that a
+  retraction needs.
+- A retraction that does run out of memory has its connection reset, and changes nothing. It has to
+  be sent again, and the portal may need more memory.
 - A correction gets `ERR full` if it leaves more weight standing than both the quota and what stood
   before. A refused correction leaves the old assertion in place, and that can still be retracted.
 - An agency that has forgotten all of its ids has still used one, so the rules file may name it
